@@ -1,0 +1,2 @@
+# traploss
+Estimates the steam, energy and money that failed steam traps waste.

@@ -1,0 +1,3 @@
+// Estimates the steam, energy and money that failed steam traps waste.
+
+pub module
