@@ -1,0 +1,28 @@
+test "a pressure is kept as whole pascals, absolute" {
+  expect Pressure.bar_gauge(0.0).pascals == 101_325
+  expect Pressure.bar_gauge(7.0).pascals == 801_325
+  expect Pressure.bar_absolute(7.0).pascals == 700_000
+  expect Pressure.psi_gauge(100.0).pascals == 790_801
+  expect Pressure.psi_absolute(100.0).pascals == 689_476
+}
+
+test "a return line may be under vacuum" { expect Pressure.bar_gauge(-0.5).pascals == 51_325 }
+
+test "a pressure is accepted only where saturated steam exists" {
+  expect Pressure.bar_absolute(0.00612).pascals == 612
+  expect Pressure.bar_absolute(218.0).pascals == 21_800_000
+  expect Pressure.bar_absolute(0.00611) fails :pressure(_)
+  expect Pressure.bar_absolute(218.00001) fails :pressure(_)
+  expect Pressure.psi_gauge(-15.0) fails :pressure(_)
+}
+
+test "a pressure that isn't a finite number is refused" {
+  reading = each(0.0 / 0.0, F64.infinity(), -F64.infinity(), F64.max_value())
+  expect Pressure.bar_gauge(reading) fails :pressure(_)
+  expect Pressure.psi_absolute(reading) fails :pressure(_)
+}
+
+test "a refusal repeats the reading" {
+  expect "{BadReading.pressure(-2.5)}"
+    == "a pressure of -2.5 is outside 0.00612 to 218 bar absolute"
+}
