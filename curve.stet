@@ -11,6 +11,8 @@ pub data Curve { points: List<Point> }
 
 // Returns the curve's height at x, rounded down. Past either end, the curve is level.
 pub fn Curve.at(self, x: Int) -> Coordinate {
+  claim @points[0].y <= result <= @points[@points.size - 1].y
+
   next = @points.partition_point(point => point.x <= x)
   if next == 0 { return @points[0].y }
   if next == @points.size { return @points[next - 1].y }
