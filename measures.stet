@@ -1,13 +1,18 @@
 // The pressures and sizes that a surveyor reads. Each is made by a call that names its unit, so
 // that bar can't be taken for psi, or gauge for absolute.
 
-const pascals_per_bar = 100_000.0
-const pascals_per_psi = 6_894.757_293_168
+pub const pascals_per_bar = 100_000.0
+pub const pascals_per_psi = 6_894.757_293_168
+pub const millimeters_per_inch = 25.4
 const atmosphere_pascals = 101_325.0
 
 // Steam and water exist together only between the triple point and the critical point. The top of
 // this range is 1 °C short of the latter.
 pub type Pascals = Int where 612 <= it <= 21_800_000
+
+// An orifice's diameter. No trap comes near either end, and within them no loss can overflow, or
+// vanish in rounding.
+pub type Millimeters = F64 where 0.1 <= it <= 1000.0
 
 // An absolute pressure.
 pub type Pressure { pub readonly pascals: Pascals }
