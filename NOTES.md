@@ -15,3 +15,5 @@
 6. No loss is negative, infinite or not a number, and a trap that passes steam never shows none.
 
 ## Other rules
+- A blowing or leaking trap whose return pressure is above its inlet pressure is refused, since the two were probably swapped. With equal pressures it loses nothing.
+- Pressures are rounded to the nearest pascal. Gauge pressures are above a standard atmosphere.

@@ -4,10 +4,23 @@
 pub type Coordinate = Int where -1_000_000_000 <= it <= 1_000_000_000
 pub data Point { x: Coordinate, y: Coordinate }
 
-pub data Curve { points: List<Point> }
+pub type Curve { pub readonly points: List<Point> }
   where points.size >= 2 and every j in 0..points.size {
     every i in 0..j { points[i].x < points[j].x and points[i].y <= points[j].y }
   }
+
+// Returns none unless there are two points or more, in order, and none is lower than the one
+// before.
+pub fn Curve.through(take points: List<Point>) -> Curve? {
+  if points.size < 2 { return none }
+  for j in 0..points.size {
+    if not points[..j].all(point => point.x < points[j].x and point.y <= points[j].y) {
+      return none
+    }
+  }
+
+  Curve { points }
+}
 
 // Returns the curve's height at x, rounded down. Past either end, the curve is level.
 pub fn Curve.at(self, x: Int) -> Coordinate {

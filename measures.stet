@@ -18,12 +18,13 @@ pub type Millimeters = F64 where 0.1 <= it <= 1000.0
 pub type Pressure { pub readonly pascals: Pascals }
 
 // A reading that no steam trap could have. It holds the number as it was given.
-pub type BadReading = pressure(F64)
+pub type BadReading = pressure(F64) | diameter(F64)
 
 pub BadReading is Shown {
   fn text(self) -> Text {
     match self {
       :pressure(reading) => "a pressure of {reading} is outside 0.00612 to 218 bar absolute"
+      :diameter(reading) => "an orifice of {reading} is outside 0.1 to 1000 mm"
     }
   }
 }

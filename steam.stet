@@ -17,14 +17,14 @@ const billion = 1_000_000_000.0
 data Saturation { pascals: F64, water_heat: F64, steam_heat: F64 }
 
 // The heat in the hottest water of the table.
-const top_heat: Coordinate = nearest(saturation(top_celsius).water_heat)
+const top_heat: Coordinate = nearest(saturation(top_celsius).water_heat) else panic("it's in range")
 
-const water_heat: Curve = tabulate(row => row.water_heat)
+const water_heat: Curve = tabulate(row => row.water_heat) else panic("it rises with pressure")
 
 // How much of the hottest water stays liquid when it's let down to each pressure, in billionths.
 const top_stays_liquid: Curve = tabulate(row => {
   billion * (row.steam_heat - F64(top_heat)) / (row.steam_heat - row.water_heat)
-})
+}) else panic("it rises with pressure")
 
 // Returns the share, by mass, of boiling condensate that flashes on its way to the return line.
 //
@@ -98,19 +98,17 @@ proof fn quotient_falls(dividend: F64, small: F64, large: F64) {
   claim 1.0 - dividend / small <= 1.0 - dividend / large
 }
 
-fn tabulate(column: fn(Saturation) -> F64) -> Curve {
+fn tabulate(column: fn(Saturation) -> F64) -> Curve? {
   var points = List<Point>()
   for celsius in 0..=top_celsius {
     row = saturation(celsius)
-    points.push(Point { x: nearest(row.pascals), y: nearest(column(row)) })
+    points.push(Point { x: try nearest(row.pascals), y: try nearest(column(row)) })
   }
 
-  Curve { points }
+  Curve.through(points)
 }
 
-fn nearest(number: F64) -> Coordinate {
-  number.round().to_int() else panic("the steam table has only finite numbers")
-}
+fn nearest(number: F64) -> Coordinate? { Coordinate.of(try number.round().to_int()) }
 
 // Each term is a coefficient and a power.
 const pressure_terms: List<(F64, F64)> = [

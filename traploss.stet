@@ -4,9 +4,109 @@ pub module
 
 must not panic
 
-import ./measures
-
-pub type Pascals = measures.Pascals
+import ./flow
+import ./measures { millimeters_per_inch }
 
 pub type Pressure = measures.Pressure
 pub type BadReading = measures.BadReading
+pub type Pascals = measures.Pascals
+pub type Millimeters = measures.Millimeters
+
+// Hours under pressure in a year, which may be a leap year.
+pub type Hours = F64 where 0.0 <= it <= 8784.0
+
+// The shares are the failure factors of UNFCCC methodology AM0017.
+pub table State   | open_share: F64 {
+  blowing_through | 1.0
+  leaking         | 0.25
+  plugged         | 0.0
+}
+
+pub type Orifice { pub readonly diameter: Millimeters }
+
+// These fail instead of returning none, which would pass for an orifice whose size is unknown.
+pub fn Orifice.millimeters(diameter: F64) -> Orifice fails BadReading {
+  Orifice { diameter: Millimeters.of(diameter) else fail :diameter(diameter) }
+}
+
+pub fn Orifice.inches(diameter: F64) -> Orifice fails BadReading {
+  Orifice {
+    diameter: Millimeters.of(diameter * millimeters_per_inch) else fail :diameter(diameter),
+  }
+}
+
+// What a surveyor records of one failed trap.
+pub data Trap {
+  tag: Text,
+  area: Text,
+  state: State,
+  inlet: Pressure,
+  return_line: Pressure,
+  hours_per_year: Hours,
+  orifice: Orifice?,  // This is none if its size is unknown.
+}
+
+// These ranges are far wider than any plant needs. They keep every loss finite.
+pub type KjPerKg = F64 where 1.0 <= it <= 10_000.0
+pub type Efficiency = F64 where 0.01 <= it <= 1.2  // It can pass 1 on a fuel's net heating value.
+pub type Price = F64 where 0.0 <= it <= 1e15
+
+// What it takes to replace lost steam.
+pub data Plant {
+  steam_kj_per_kg: KjPerKg,  // The heat that turns make-up water into the boiler's steam.
+  boiler_efficiency: Efficiency,
+  fuel_price_per_gj: Price,  // In any currency.
+}
+
+// What's lost in a year. The energy is the heat in the lost steam, and the cost is that of the fuel
+// to replace it.
+pub data Loss { live_kg: F64, flash_kg: F64, energy_gj: F64, cost: F64 }
+
+Loss is vector
+
+const no_loss = Loss { live_kg: 0.0, flash_kg: 0.0, energy_gj: 0.0, cost: 0.0 }
+
+pub type Estimate { pub readonly loss: Loss }
+
+pub type Reason = unknown_orifice | return_above_inlet
+pub data Refusal { tag: Text, reason: Reason }
+
+pub Refusal is Shown {
+  fn text(self) -> Text {
+    match @reason {
+      :unknown_orifice => "trap {@tag} has an orifice of unknown size"
+      :return_above_inlet => "trap {@tag} passes steam, but its return pressure is above its inlet"
+    }
+  }
+}
+
+// Says why the trap can't be estimated, or returns none if it can.
+pub fn Trap.refusal(self) -> Reason? {
+  if @orifice is none { return :unknown_orifice }
+
+  // These were probably written the wrong way round, and an answer of zero would hide a real loss.
+  if @state is not :plugged and @return_line.pascals > @inlet.pascals { return :return_above_inlet }
+  none
+}
+
+pub fn estimate(trap: Trap, plant: Plant) -> Estimate fails Refusal {
+  claim fails
+    == (trap.orifice is none
+      or (trap.state is not :plugged and trap.return_line.pascals > trap.inlet.pascals))
+
+  if trap.refusal() is some(reason) { fail Refusal { tag: trap.tag, reason } }
+  orifice = trap.orifice else never
+  Estimate { loss: yearly_loss(trap, orifice.diameter, plant) }
+}
+
+fn yearly_loss(trap: Trap, diameter: Millimeters, plant: Plant) -> Loss {
+  open_hours = trap.state.open_share * trap.hours_per_year
+  live_kg = open_hours * flow.live_steam(diameter, trap.inlet.pascals, trap.return_line.pascals)
+  flash_kg = open_hours * flow.flash_steam(diameter, trap.inlet.pascals, trap.return_line.pascals)
+  plant.price(live_kg, flash_kg)
+}
+
+fn Plant.price(self, live_kg: F64, flash_kg: F64) -> Loss {
+  energy_gj = (live_kg + flash_kg) * @steam_kj_per_kg / 1e6
+  Loss { live_kg, flash_kg, energy_gj, cost: energy_gj / @boiler_efficiency * @fuel_price_per_gj }
+}

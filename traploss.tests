@@ -1,0 +1,69 @@
+const gas_fired = Plant { steam_kj_per_kg: 2700.0, boiler_efficiency: 0.8, fuel_price_per_gj: 10.0 }
+
+// A 3 mm trap that's blowing through from 7 bar gauge to the open air.
+fn blowing_trap() -> Trap {
+  Trap {
+    tag: "T-1",
+    area: "Dryers",
+    state: :blowing_through,
+    inlet: Pressure.bar_gauge(7.0),
+    return_line: Pressure.bar_gauge(0.0),
+    hours_per_year: 8000.0,
+    orifice: Orifice.millimeters(3.0),
+  }
+}
+
+fn is_near(value: F64, expected: F64) -> Bool { (value - expected).abs() <= 0.002 * expected }
+
+test "a blowing trap's year is as worked by hand" {
+  loss = estimate(blowing_trap(), gas_fired).loss
+  expect is_near(loss.live_kg, 157_640.0)  // 19.705 kg/h
+  expect is_near(loss.flash_kg, 70_160.0)  // 8.77 kg/h
+  expect is_near(loss.energy_gj, 615.1)
+  expect is_near(loss.cost, 7688.0)
+}
+
+test "a leaking trap loses a quarter of what a blowing one does" {
+  blowing = estimate(blowing_trap(), gas_fired).loss
+  expect estimate(Trap { ..blowing_trap(), state: :leaking }, gas_fired).loss == blowing / 4
+}
+
+test "loss goes by the hours, and by the orifice's area" {
+  trap = blowing_trap()
+  loss = estimate(trap, gas_fired).loss
+  expect estimate(Trap { ..trap, hours_per_year: 4000.0 }, gas_fired).loss == loss / 2
+  expect estimate(Trap { ..trap, hours_per_year: 0.0 }, gas_fired).loss == no_loss
+  expect estimate(Trap { ..trap, orifice: Orifice.millimeters(6.0) }, gas_fired).loss == loss * 4
+}
+
+test "a plugged trap loses nothing, whatever its pressures" {
+  return_line = Pressure.bar_gauge(each(0.0, 7.0, 9.0))
+  expect estimate(Trap { ..blowing_trap(), state: :plugged, return_line }, gas_fired).loss
+    == no_loss
+}
+
+test "nothing is lost without a pressure difference" {
+  trap = Trap { ..blowing_trap(), return_line: Pressure.bar_gauge(7.0) }
+  expect estimate(trap, gas_fired).loss == no_loss
+}
+
+test "a trap with an unknown orifice is refused, in any state" {
+  trap = Trap { ..blowing_trap(), state: each(State.all), orifice: none }
+  expect estimate(trap, gas_fired) fails Refusal { tag: "T-1", reason: :unknown_orifice }
+}
+
+test "an open trap whose pressures are the wrong way round is refused" {
+  trap = Trap {
+    ..blowing_trap(),
+    state: each(State.blowing_through, State.leaking),
+    return_line: Pressure.bar_gauge(7.1),
+  }
+
+  expect estimate(trap, gas_fired) fails Refusal { tag: "T-1", reason: :return_above_inlet }
+}
+
+test "an orifice is read in millimeters or inches, and an impossible one is refused" {
+  expect Orifice.inches(0.125).diameter == 3.175
+  expect Orifice.millimeters(each(0.0, -3.0, 0.003, 1001.0, 0.0 / 0.0)) fails :diameter(_)
+  expect Orifice.inches(40.0) fails :diameter(_)
+}
