@@ -22,17 +22,38 @@ pub table State   | open_share: F64 {
   plugged         | 0.0
 }
 
-pub type Orifice { pub readonly diameter: Millimeters }
+// The size of a trap's pipe connection. In inches, these are ½, ¾, 1, 1¼, 1½ and 2.
+pub type Connection = dn15 | dn20 | dn25 | dn32 | dn40 | dn50
+
+// A typical orifice for each. This is private, so that a program can't get a nominal size without
+// the marked function.
+table nominal_diameter(connection: Connection) -> Millimeters {
+  :dn15 => 3.0
+  :dn20 => 5.0
+  :dn25 => 7.5
+  :dn32 => 9.0
+  :dn40 => 10.0
+  :dn50 => 12.5
+}
+
+// Other modules can't write the flag, so it stays with the orifice wherever that's copied.
+pub type Orifice { pub readonly diameter: Millimeters, pub readonly is_assumed: Bool }
 
 // These fail instead of returning none, which would pass for an orifice whose size is unknown.
 pub fn Orifice.millimeters(diameter: F64) -> Orifice fails BadReading {
-  Orifice { diameter: Millimeters.of(diameter) else fail :diameter(diameter) }
+  claim if succeeds { result.diameter == diameter and not result.is_assumed }
+
+  measured(diameter) else fail :diameter(diameter)
 }
 
 pub fn Orifice.inches(diameter: F64) -> Orifice fails BadReading {
-  Orifice {
-    diameter: Millimeters.of(diameter * millimeters_per_inch) else fail :diameter(diameter),
-  }
+  claim if succeeds { not result.is_assumed }
+
+  measured(diameter * millimeters_per_inch) else fail :diameter(diameter)
+}
+
+fn measured(millimeters: F64) -> Orifice? {
+  Orifice { diameter: try Millimeters.of(millimeters), is_assumed: false }
 }
 
 // What a surveyor records of one failed trap.
@@ -44,6 +65,26 @@ pub data Trap {
   return_line: Pressure,
   hours_per_year: Hours,
   orifice: Orifice?,  // This is none if its size is unknown.
+  connection: Connection? = none,
+}
+
+// Gives a trap whose orifice is unknown the nominal size for its connection. Any other trap is
+// returned as it was, so one with no connection recorded is still refused.
+pub restricted fn assume_nominal_orifice(trap: Trap) -> Trap {
+  weakens "An unknown orifice is guessed from the connection size, so its loss may be several times off."
+
+  claim identical(result, Trap { ..trap, orifice: result.orifice })
+  claim if trap.orifice is none and trap.connection is some(connection) {
+    result.orifice is some(orifice)
+      and orifice.is_assumed
+      and orifice.diameter == nominal_diameter(connection)
+  } else {
+    identical(result, trap)
+  }
+
+  if trap.orifice is not none { return trap }
+  connection = trap.connection else return trap
+  Trap { ..trap, orifice: Orifice { diameter: nominal_diameter(connection), is_assumed: true } }
 }
 
 // These ranges are far wider than any plant needs. They keep every loss finite.
@@ -66,7 +107,16 @@ Loss is vector
 
 const no_loss = Loss { live_kg: 0.0, flash_kg: 0.0, energy_gj: 0.0, cost: 0.0 }
 
-pub type Estimate { pub readonly loss: Loss }
+// A loss, and whether it rests on an assumed orifice.
+pub type Estimate { pub readonly loss: Loss, pub readonly is_assumed: Bool }
+
+pub Estimate is Shown {
+  fn text(self) -> Text {
+    flag = if @is_assumed { " (orifice assumed)" } else { "" }
+    steam = "{@loss.live_kg.to_fixed(0)} kg live, {@loss.flash_kg.to_fixed(0)} kg flash"
+    "{steam}, {@loss.energy_gj.to_fixed(1)} GJ, cost {@loss.cost.to_fixed(2)}{flag}"
+  }
+}
 
 pub type Reason = unknown_orifice | return_above_inlet
 pub data Refusal { tag: Text, reason: Reason }
@@ -93,10 +143,13 @@ pub fn estimate(trap: Trap, plant: Plant) -> Estimate fails Refusal {
   claim fails
     == (trap.orifice is none
       or (trap.state is not :plugged and trap.return_line.pascals > trap.inlet.pascals))
+  claim if succeeds {
+    trap.orifice is some(orifice) and result.is_assumed == orifice.is_assumed
+  }
 
   if trap.refusal() is some(reason) { fail Refusal { tag: trap.tag, reason } }
   orifice = trap.orifice else never
-  Estimate { loss: yearly_loss(trap, orifice.diameter, plant) }
+  Estimate { loss: yearly_loss(trap, orifice.diameter, plant), is_assumed: orifice.is_assumed }
 }
 
 fn yearly_loss(trap: Trap, diameter: Millimeters, plant: Plant) -> Loss {

@@ -67,3 +67,40 @@ test "an orifice is read in millimeters or inches, and an impossible one is refu
   expect Orifice.millimeters(each(0.0, -3.0, 0.003, 1001.0, 0.0 / 0.0)) fails :diameter(_)
   expect Orifice.inches(40.0) fails :diameter(_)
 }
+
+fn unsized_trap() -> Trap { Trap { ..blowing_trap(), orifice: none, connection: :dn15 } }
+
+test "a connection size alone doesn't get a trap estimated" {
+  expect estimate(unsized_trap(), gas_fired) fails Refusal { reason: :unknown_orifice, .. }
+}
+
+test "an assumed orifice gives the same loss as a measured one of its size, but flagged" {
+  assumed = estimate(assume_nominal_orifice(unsized_trap()), gas_fired)
+  known = estimate(blowing_trap(), gas_fired)
+  expect assumed.loss == known.loss
+  expect assumed.is_assumed and not known.is_assumed
+}
+
+test "each connection has its nominal orifice" {
+  traps =
+    Connection.all.map(connection => assume_nominal_orifice(Trap { ..unsized_trap(), connection }))
+  expect traps.filter_map(trap => trap.orifice?.diameter) == [3.0, 5.0, 7.5, 9.0, 10.0, 12.5]
+}
+
+test "a measured orifice is never replaced" {
+  trap = Trap { ..blowing_trap(), connection: :dn50 }
+  expect assume_nominal_orifice(trap) == trap
+}
+
+test "nothing is assumed without a connection size" {
+  trap = assume_nominal_orifice(Trap { ..unsized_trap(), connection: none })
+  expect estimate(trap, gas_fired) fails Refusal { reason: :unknown_orifice, .. }
+}
+
+test "a printed estimate shows its flag, even when the loss is zero" {
+  nothing = "0 kg live, 0 kg flash, 0.0 GJ, cost 0.00"
+  expect "{estimate(Trap { ..blowing_trap(), state: :plugged }, gas_fired)}" == nothing
+
+  plugged = assume_nominal_orifice(Trap { ..unsized_trap(), state: :plugged })
+  expect "{estimate(plugged, gas_fired)}" == "{nothing} (orifice assumed)"
+}
