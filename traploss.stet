@@ -103,12 +103,27 @@ pub data Plant {
 // to replace it.
 pub data Loss { live_kg: F64, flash_kg: F64, energy_gj: F64, cost: F64 }
 
+// The operators are private, because a sum of bare losses would drop their flags. Other modules add
+// by `Estimate.plus`.
 Loss is vector
 
 const no_loss = Loss { live_kg: 0.0, flash_kg: 0.0, energy_gj: 0.0, cost: 0.0 }
 
-// A loss, and whether it rests on an assumed orifice.
+// The loss of one trap or of several, and whether any of it rests on an assumed orifice.
 pub type Estimate { pub readonly loss: Loss, pub readonly is_assumed: Bool }
+
+// The total of no traps.
+pub fn Estimate.zero() -> Estimate { Estimate { loss: no_loss, is_assumed: false } }
+
+pub fn Estimate.plus(self, other: Estimate) -> Estimate {
+  claim result.is_assumed == (@is_assumed or other.is_assumed)
+  claim identical(result.loss.live_kg, @loss.live_kg + other.loss.live_kg)
+  claim identical(result.loss.flash_kg, @loss.flash_kg + other.loss.flash_kg)
+  claim identical(result.loss.energy_gj, @loss.energy_gj + other.loss.energy_gj)
+  claim identical(result.loss.cost, @loss.cost + other.loss.cost)
+
+  Estimate { loss: @loss + other.loss, is_assumed: @is_assumed or other.is_assumed }
+}
 
 pub Estimate is Shown {
   fn text(self) -> Text {
@@ -162,4 +177,25 @@ fn yearly_loss(trap: Trap, diameter: Millimeters, plant: Plant) -> Loss {
 fn Plant.price(self, live_kg: F64, flash_kg: F64) -> Loss {
   energy_gj = (live_kg + flash_kg) * @steam_kj_per_kg / 1e6
   Loss { live_kg, flash_kg, energy_gj, cost: energy_gj / @boiler_efficiency * @fuel_price_per_gj }
+}
+
+pub type Survey {
+  pub readonly traps: List<Estimate>,       // One for each trap, in the order given.
+  pub readonly areas: Map<Text, Estimate>,  // In the order that they first appear.
+  pub readonly total: Estimate,
+}
+
+// Estimates every trap, and totals them. It fails at the first trap that's refused, since totals
+// that left one out would understate the loss.
+pub fn survey(traps: [Trap], plant: Plant) -> Survey fails Refusal {
+  var estimates = List<Estimate>(), areas = Map<Text, Estimate>(), total = Estimate.zero()
+  for trap in traps {
+    found = estimate(trap, plant)
+    estimates.push(found)
+    edit area = areas.get_or_insert(trap.area, Estimate.zero())
+    area = area.plus(found)
+    total = total.plus(found)
+  }
+
+  Survey { traps: estimates, areas, total }
 }

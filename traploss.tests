@@ -104,3 +104,64 @@ test "a printed estimate shows its flag, even when the loss is zero" {
   plugged = assume_nominal_orifice(Trap { ..unsized_trap(), state: :plugged })
   expect "{estimate(plugged, gas_fired)}" == "{nothing} (orifice assumed)"
 }
+
+test "an assumed orifice flags its own area and the total, and no other area" {
+  traps = [
+    Trap { ..blowing_trap(), area: "Dryers" },
+    assume_nominal_orifice(Trap { ..unsized_trap(), area: "Boiler house", state: :plugged }),
+    Trap { ..blowing_trap(), area: "Dryers" },
+    Trap { ..blowing_trap(), area: "Boiler house" },
+  ]
+
+  found = survey(traps, gas_fired)
+  one = estimate(blowing_trap(), gas_fired).loss
+  expect found.traps.map(trap => trap.is_assumed) == [false, true, false, false]
+  expect found.areas.keys() == ["Dryers", "Boiler house"]
+  expect found.areas["Dryers"] == Estimate { loss: one * 2, is_assumed: false }
+  expect found.areas["Boiler house"] == Estimate { loss: one, is_assumed: true }
+  expect found.total == Estimate { loss: one * 3, is_assumed: true }
+}
+
+test "a survey of no traps loses nothing" {
+  found = survey([], gas_fired)
+  expect found.areas.is_empty() and found.total == Estimate { loss: no_loss, is_assumed: false }
+}
+
+test "a survey is refused for its first trap that can't be estimated" {
+  traps = [
+    blowing_trap(),
+    Trap { ..unsized_trap(), tag: "T-2" },
+    Trap { ..unsized_trap(), tag: "T-3" },
+  ]
+  expect survey(traps, gas_fired) fails Refusal { tag: "T-2", reason: :unknown_orifice }
+}
+
+type Area = north | south | yard
+
+test "totals match adding up each area's traps" (drawn: List<(Trap, Area, Orifice)>, plant: Plant) {
+  traps = drawn
+    .map(((trap, area, orifice)) => Trap { ..trap, area: area.name, orifice })
+    .filter(trap => trap.refusal() is none)
+
+  found = survey(traps, plant)
+  expect found.traps == traps.map(trap => estimate(trap, plant))
+  expect found.total == plain_total(traps, plant)
+  for area in Area.all {
+    inside = traps.filter(trap => trap.area == area.name)
+    expect found.areas.has(area.name) == not inside.is_empty()
+    if found.areas.get(area.name) is some(total) { expect total == plain_total(inside, plant) }
+  }
+}
+
+fn plain_total(traps: [Trap], plant: Plant) -> Estimate {
+  losses = traps.map(trap => estimate(trap, plant).loss)
+  Estimate {
+    loss: Loss {
+      live_kg: losses.sum(loss => loss.live_kg),
+      flash_kg: losses.sum(loss => loss.flash_kg),
+      energy_gj: losses.sum(loss => loss.energy_gj),
+      cost: losses.sum(loss => loss.cost),
+    },
+    is_assumed: traps.any(trap => trap.orifice?.is_assumed == true),
+  }
+}
