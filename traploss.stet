@@ -113,7 +113,11 @@ const no_loss = Loss { live_kg: 0.0, flash_kg: 0.0, energy_gj: 0.0, cost: 0.0 }
 pub type Estimate { pub readonly loss: Loss, pub readonly is_assumed: Bool }
 
 // The total of no traps.
-pub fn Estimate.zero() -> Estimate { Estimate { loss: no_loss, is_assumed: false } }
+pub fn Estimate.zero() -> Estimate {
+  claim is_nothing(result.loss) and not result.is_assumed
+
+  Estimate { loss: no_loss, is_assumed: false }
+}
 
 pub fn Estimate.plus(self, other: Estimate) -> Estimate {
   claim result.is_assumed == (@is_assumed or other.is_assumed)
@@ -188,8 +192,51 @@ pub type Survey {
 // Estimates every trap, and totals them. It fails at the first trap that's refused, since totals
 // that left one out would understate the loss.
 pub fn survey(traps: [Trap], plant: Plant) -> Survey fails Refusal {
+  claim fails == traps.any(trap => trap.refusal() is not none)
+  claim if succeeds {
+    result.traps.size == traps.size
+      and every i, trap in traps { identical(result.traps[i], estimate(trap, plant)) }
+  }
+
+  claim if succeeds { result.total.is_assumed == traps.any(has_assumed_orifice) }
+  claim if succeeds {
+    every name, area in result.areas {
+      area.is_assumed == traps.any(trap => trap.area == name and has_assumed_orifice(trap))
+    }
+  }
+
+  claim if succeeds {
+    every name: Text {
+      result.areas.has(name) == traps.any(trap => trap.area == name)
+    }
+  }
+
+  claim if succeeds { identical(result.total, sum_of(result.traps)) }
+  claim if succeeds {
+    every name, area in result.areas { identical(area, sum_in(name, traps, result.traps)) }
+  }
+
   var estimates = List<Estimate>(), areas = Map<Text, Estimate>(), total = Estimate.zero()
-  for trap in traps {
+  for at, trap in traps {
+    invariant estimates.size == at and every i in 0..at {
+      traps[i].refusal() is none and identical(estimates[i], estimate(traps[i], plant))
+    }
+
+    invariant total.is_assumed == traps[..at].any(has_assumed_orifice)
+    invariant every name: Text {
+      areas.has(name) == traps[..at].any(each => each.area == name)
+    }
+
+    invariant every name: Text {
+      (areas.get(name) else Estimate.zero()).is_assumed
+        == traps[..at].any(each => each.area == name and has_assumed_orifice(each))
+    }
+
+    invariant identical(total, sum_of(estimates))
+    invariant every name: Text {
+      identical(areas.get(name) else Estimate.zero(), sum_in(name, traps, estimates))
+    }
+
     found = estimate(trap, plant)
     estimates.push(found)
     edit area = areas.get_or_insert(trap.area, Estimate.zero())
@@ -198,4 +245,30 @@ pub fn survey(traps: [Trap], plant: Plant) -> Survey fails Refusal {
   }
 
   Survey { traps: estimates, areas, total }
+}
+
+// The claims above are written in these terms.
+
+spec fn is_nothing(loss: Loss) -> Bool {
+  loss.live_kg == 0.0 and loss.flash_kg == 0.0 and loss.energy_gj == 0.0 and loss.cost == 0.0
+}
+
+spec fn has_assumed_orifice(trap: Trap) -> Bool {
+  trap.orifice is some(orifice) and orifice.is_assumed
+}
+
+spec fn sum_of(estimates: [Estimate]) -> Estimate {
+  last = estimates.last() else return Estimate.zero()
+  sum_of(estimates[..estimates.size - 1]).plus(last)
+}
+
+// Adds up the estimates whose trap, at the same position, is in the area.
+spec fn sum_in(area: Text, traps: [Trap], estimates: [Estimate]) -> Estimate {
+  last = estimates.last() else return Estimate.zero()
+  before = sum_in(area, traps, estimates[..estimates.size - 1])
+  if traps.get(estimates.size - 1) is some(trap) and trap.area == area {
+    before.plus(last)
+  } else {
+    before
+  }
 }
