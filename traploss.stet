@@ -158,29 +158,54 @@ pub fn Trap.refusal(self) -> Reason? {
   none
 }
 
+// Returns what one trap loses in a year.
 pub fn estimate(trap: Trap, plant: Plant) -> Estimate fails Refusal {
-  claim fails
-    == (trap.orifice is none
-      or (trap.state is not :plugged and trap.return_line.pascals > trap.inlet.pascals))
+  spec is_open = trap.state is not :plugged
+  spec difference = trap.inlet.pascals - trap.return_line.pascals
+
+  claim fails == (trap.orifice is none or (is_open and difference < 0))
   claim if succeeds {
     trap.orifice is some(orifice) and result.is_assumed == orifice.is_assumed
   }
 
+  claim if succeeds and trap.state is :plugged { is_nothing(result.loss) }
+  claim if succeeds { is_sane(result.loss) }
+
+  // A real loss is never hidden.
+  claim if succeeds and is_open and difference > 0 and trap.hours_per_year >= 1.0 {
+    result.loss.live_kg > 0.0 and result.loss.energy_gj > 0.0
+  }
+
   if trap.refusal() is some(reason) { fail Refusal { tag: trap.tag, reason } }
   orifice = trap.orifice else never
-  Estimate { loss: yearly_loss(trap, orifice.diameter, plant), is_assumed: orifice.is_assumed }
+  live = flow.live_steam(orifice.diameter, trap.inlet.pascals, trap.return_line.pascals)
+  flash = flow.flash_steam(orifice.diameter, trap.inlet.pascals, trap.return_line.pascals)
+  Estimate {
+    loss: yearly_loss(live, flash, trap.open_hours(), plant),
+    is_assumed: orifice.is_assumed,
+  }
 }
 
-fn yearly_loss(trap: Trap, diameter: Millimeters, plant: Plant) -> Loss {
-  open_hours = trap.state.open_share * trap.hours_per_year
-  live_kg = open_hours * flow.live_steam(diameter, trap.inlet.pascals, trap.return_line.pascals)
-  flash_kg = open_hours * flow.flash_steam(diameter, trap.inlet.pascals, trap.return_line.pascals)
-  plant.price(live_kg, flash_kg)
+// Returns how long a wide-open orifice would take to lose what this trap does in a year.
+fn Trap.open_hours(self) -> F64 {
+  claim 0.0 <= result <= 8785.0
+  claim if @state is :plugged { result == 0.0 } else if @hours_per_year >= 1.0 { result >= 0.2 }
+
+  @state.open_share * @hours_per_year
 }
 
-fn Plant.price(self, live_kg: F64, flash_kg: F64) -> Loss {
-  energy_gj = (live_kg + flash_kg) * @steam_kj_per_kg / 1e6
-  Loss { live_kg, flash_kg, energy_gj, cost: energy_gj / @boiler_efficiency * @fuel_price_per_gj }
+// The two flows are in kg/h.
+fn yearly_loss(live: F64, flash: F64, hours: F64, plant: Plant) -> Loss {
+  proved require 0.0 <= live <= 1e9, 0.0 <= flash <= 1e9, 0.0 <= hours <= 8785.0
+  claim is_sane(result)
+  claim if hours == 0.0 { is_nothing(result) }
+  claim if live >= 1e-6 and hours >= 0.2 { result.live_kg > 0.0 and result.energy_gj > 0.0 }
+
+  live_kg = live * hours
+  flash_kg = flash * hours
+  energy_gj = (live_kg + flash_kg) * plant.steam_kj_per_kg / 1e6
+  cost = energy_gj / plant.boiler_efficiency * plant.fuel_price_per_gj
+  Loss { live_kg, flash_kg, energy_gj, cost }
 }
 
 pub type Survey {
@@ -251,6 +276,14 @@ pub fn survey(traps: [Trap], plant: Plant) -> Survey fails Refusal {
 
 spec fn is_nothing(loss: Loss) -> Bool {
   loss.live_kg == 0.0 and loss.flash_kg == 0.0 and loss.energy_gj == 0.0 and loss.cost == 0.0
+}
+
+// Every part is a finite number, and isn't negative.
+spec fn is_sane(loss: Loss) -> Bool {
+  0.0 <= loss.live_kg <= 1e13
+    and 0.0 <= loss.flash_kg <= 1e13
+    and 0.0 <= loss.energy_gj <= 1e12
+    and 0.0 <= loss.cost <= 1e30
 }
 
 spec fn has_assumed_orifice(trap: Trap) -> Bool {
