@@ -81,3 +81,34 @@ fn choking_drop(inlet: Pascals) -> Int {
 
   81 * inlet * (4 * critical_root + 28 * inlet.isqrt()) / (100 * 100 * critical_root)
 }
+
+pub proof fn never_rises(
+  diameter: Millimeters,
+  inlet: Pascals,
+  return_line: Pascals,
+  lower_inlet: Pascals,
+  higher_return: Pascals,
+) {
+  require lower_inlet <= inlet, return_line <= higher_return
+  claim live_steam(diameter, lower_inlet, higher_return) <= live_steam(diameter, inlet, return_line)
+  claim flash_steam(diameter, lower_inlet, higher_return)
+    <= flash_steam(diameter, inlet, return_line)
+
+  drives_never_rise(inlet, return_line, lower_inlet, higher_return)
+  prove condensate(diameter, lower_inlet, higher_return) <= condensate(diameter, inlet, return_line)
+  steam.flash_never_rises(inlet, return_line, lower_inlet, higher_return)
+}
+
+proof fn drives_never_rise(
+  inlet: Pascals,
+  return_line: Pascals,
+  lower_inlet: Pascals,
+  higher_return: Pascals,
+) {
+  require lower_inlet <= inlet, return_line <= higher_return
+  claim steam_drive(lower_inlet, higher_return) <= steam_drive(inlet, return_line)
+  claim water_drive(lower_inlet, higher_return) <= water_drive(inlet, return_line)
+
+  prove lower_inlet.isqrt() <= inlet.isqrt()
+  prove choking_drop(lower_inlet) <= choking_drop(inlet)
+}

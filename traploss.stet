@@ -272,6 +272,45 @@ pub fn survey(traps: [Trap], plant: Plant) -> Survey fails Refusal {
   Survey { traps: estimates, areas, total }
 }
 
+// No part of a loss rises when the inlet pressure falls, the return pressure rises, or both.
+pub proof fn loss_never_rises(trap: Trap, inlet: Pressure, return_line: Pressure, plant: Plant) {
+  require inlet.pascals <= trap.inlet.pascals, trap.return_line.pascals <= return_line.pascals
+  claim if estimate(trap, plant) returns before
+      and estimate(Trap { ..trap, inlet, return_line }, plant) returns after {
+    is_at_most(after.loss, before.loss)
+  }
+
+  if trap.orifice is some(orifice) {
+    flow.never_rises(
+      orifice.diameter, trap.inlet.pascals, trap.return_line.pascals, inlet.pascals,
+      return_line.pascals,
+    )
+    less_flow_loses_less(
+      flow.live_steam(orifice.diameter, trap.inlet.pascals, trap.return_line.pascals),
+      flow.flash_steam(orifice.diameter, trap.inlet.pascals, trap.return_line.pascals),
+      flow.live_steam(orifice.diameter, inlet.pascals, return_line.pascals),
+      flow.flash_steam(orifice.diameter, inlet.pascals, return_line.pascals),
+      trap.open_hours(),
+      plant,
+    )
+  }
+}
+
+proof fn less_flow_loses_less(
+  live: F64,
+  flash: F64,
+  less_live: F64,
+  less_flash: F64,
+  hours: F64,
+  plant: Plant,
+) {
+  require 0.0 <= less_live <= live <= 1e9, 0.0 <= less_flash <= flash <= 1e9, 0.0 <= hours <= 8785.0
+  claim is_at_most(
+    yearly_loss(less_live, less_flash, hours, plant),
+    yearly_loss(live, flash, hours, plant),
+  )
+}
+
 // The claims above are written in these terms.
 
 spec fn is_nothing(loss: Loss) -> Bool {
@@ -284,6 +323,13 @@ spec fn is_sane(loss: Loss) -> Bool {
     and 0.0 <= loss.flash_kg <= 1e13
     and 0.0 <= loss.energy_gj <= 1e12
     and 0.0 <= loss.cost <= 1e30
+}
+
+spec fn is_at_most(loss: Loss, limit: Loss) -> Bool {
+  loss.live_kg <= limit.live_kg
+    and loss.flash_kg <= limit.flash_kg
+    and loss.energy_gj <= limit.energy_gj
+    and loss.cost <= limit.cost
 }
 
 spec fn has_assumed_orifice(trap: Trap) -> Bool {

@@ -165,3 +165,24 @@ fn plain_total(traps: [Trap], plant: Plant) -> Estimate {
     is_assumed: traps.any(trap => trap.orifice?.is_assumed == true),
   }
 }
+
+// Rounding is likeliest to show in a step of one pascal, at a row of the steam table or where the
+// flow chokes.
+test "no loss rises as the pressures close in, a pascal at a time" {
+  (inlet, return_line) =
+    each((801_325, 101_325), (801_325, 400_000), (801_325, 740_000), (21_800_000, 21_798_000))
+  var trap = Trap { ..blowing_trap(), inlet: pressure(inlet), return_line: pressure(return_line) }
+  for step in 0..2000 {
+    before = estimate(trap, gas_fired).loss
+    if step % 2 == 0 {
+      trap.inlet = pressure(trap.inlet.pascals - 1)
+    } else {
+      trap.return_line = pressure(trap.return_line.pascals + 1)
+    }
+
+    saved = before - estimate(trap, gas_fired).loss
+    expect [saved.live_kg, saved.flash_kg, saved.energy_gj, saved.cost].all(part => part >= 0.0)
+  }
+}
+
+fn pressure(pascals: Int) -> Pressure { Pressure.bar_absolute(F64(pascals) / 1e5) }
