@@ -1,2 +1,78 @@
 # traploss
-Estimates the steam, energy and money that failed steam traps waste.
+A Stet package for steam trap audits. For each failed trap it estimates a year's live steam, flash steam, energy and cost, and it totals them by area. It refuses a trap whose orifice is unknown, unless your program asks it to assume one.
+
+Add it to your project with `stet add PATH/TO/THIS/FOLDER audit/traploss`.
+
+```stet
+import audit/traploss { Orifice, Plant, Pressure, Trap }
+
+fn main() {
+  plant = Plant { steam_kj_per_kg: 2700.0, boiler_efficiency: 0.8, fuel_price_per_gj: 10.0 }
+  trap = Trap {
+    tag: "D-1",
+    area: "Dryers",
+    state: :blowing_through,  // or :leaking, or :plugged
+    inlet: Pressure.bar_gauge(7.0),
+    return_line: Pressure.bar_gauge(0.5),
+    hours_per_year: 8000.0,
+    orifice: Orifice.millimeters(3.0),  // or none, if it's unknown
+  }
+
+  survey = traploss.survey([trap], plant)
+  for area, total in survey.areas { Console.print("{area}: {total}") }
+}
+```
+
+That prints `Dryers: 157642 kg live, 59548 kg flash, 586.4 GJ, cost 7330.14`. demo/main.stet is a longer audit, which `stet build demo/main.stet -o tmp/demo` builds.
+
+| Call | What it does |
+|-|-|
+| `Pressure.bar_gauge`, `bar_absolute`, `psi_gauge`, `psi_absolute` | Make a pressure, or fail outside 0.00612 to 218 bar absolute, the range of the steam table. |
+| `Orifice.millimeters`, `inches` | Make a measured orifice, or fail outside 0.1 to 1000 mm. |
+| `estimate(trap, plant)` | Returns an `Estimate`, or fails with a `Refusal` that names the trap. |
+| `survey(traps, plant)` | Returns an `Estimate` for each of `traps` and `areas`, and their `total`. It fails at the first trap that's refused. |
+| `trap.refusal()` | Says why a trap would be refused, so that you can list them all. |
+| `a.plus(b)`, `Estimate.zero()` | Make totals of your own that keep the flag. |
+| `assume_nominal_orifice(trap)` | See below. |
+
+An `Estimate` has the flag `is_assumed`, and a `loss` with `live_kg`, `flash_kg`, `energy_gj` and `cost`.
+
+A `Plant`'s `steam_kj_per_kg` is the heat that turns make-up water into the boiler's steam. Hours and a plant's numbers have ranged types, and a value outside the range panics. So check numbers from a file with `Hours.of`, `KjPerKg.of`, `Efficiency.of` and `Price.of`, which return none instead.
+
+## Unknown orifices
+Record the trap with `orifice: none` and its pipe size, such as `connection: :dn20`, and pass it through `assume_nominal_orifice`. Its estimate is then flagged, and so is every total that includes it. A measured orifice is never replaced, and a trap with no connection size is still refused.
+
+| Connection | DN15 (½") | DN20 (¾") | DN25 (1") | DN32 (1¼") | DN40 (1½") | DN50 (2") |
+|-|-|-|-|-|-|-|
+| Assumed orifice, mm | 3 | 5 | 7.5 | 9 | 10 | 12.5 |
+
+These are typical sizes and not a standard. Loss goes by the square of the diameter, so a guess can be several times off. To ban the assumption, put this in your package.stet, and a program that calls it won't build:
+
+```
+limits src/main.stet
+  nobody may use audit/traploss.assume_nominal_orifice
+```
+
+## The method
+P₁ and P₂ are the absolute inlet and return pressures. The steam is taken to be saturated, and Cv = 22.1 × (diameter in inches)².
+
+- **Live steam** is 1.4 × Cv × √(P₁² − P₂²) lb/h, in psi, with P₂ no lower than P₁ ÷ 2, where the flow chokes. That's the Masoneilan formula with the factor that UNFCCC methodology AM0017 gives drip and tracer traps, whose condensate takes up a third of the orifice. Its factor for process traps is 0.9, which this package doesn't offer.
+- **Condensate** is a third of 27.3 × Cv × √(900 × drop) kg/h, in bar, by IEC 60534-2-1. The drop is P₁ − P₂, or the drop at which boiling water chokes if that's less. The density is fixed at 900 kg/m³, which overstates the flow by more than 10% above 60 bar.
+- **Flash steam** is the condensate × (its heat at P₁ − its heat at P₂) ÷ the latent heat at P₂, from the IAPWS saturation equations. All of it counts as lost, though a healthy trap makes flash steam too, so it's reported apart from live steam.
+- **A year's loss** is those rates × the hours × 1 for a trap that's blowing through, 0.25 for a leaking one and 0 for a plugged one.
+- **Energy** is the live and flash steam × `steam_kj_per_kg`. **Cost** is the energy ÷ the boiler's efficiency × the fuel's price, and leaves out water and its treatment.
+
+## What's proved
+These hold for every input, rounding included.
+- A plugged trap's steam, energy and cost are all zero.
+- No part of a trap's loss rises when its inlet pressure falls, its return pressure rises, or both.
+- A trap is refused exactly when its orifice is unknown, or it isn't plugged and its return pressure is above its inlet. A survey is refused exactly when one of its traps is.
+- An assumed orifice is marked and a measured one isn't. An estimate is flagged exactly when its orifice is marked, and a total exactly when one of its traps is flagged.
+- Each area's total is the sum of just its own traps, and the survey's total is the sum of them all.
+- A trap's loss is never negative, infinite or not a number. One that isn't plugged, and has an hour or more in service and any pressure difference, shows some live steam and energy.
+- No call into the package panics.
+
+## What's only tested
+- The size of the figures. Flash fractions are compared with steam table values, and the flows, energy and cost with worked examples and plain versions of the formulas. Nothing has been compared with measurements of real traps.
+- Converting units, and printing an estimate with its flag.
+- That the ban stops a build, and that another program can't clear a flag (test/ban.sh).

@@ -1,0 +1,49 @@
+// A small audit of a paper mill. One trap's orifice is unknown, so the survey is refused until the
+// program chooses to assume a size for it.
+import traploss { Orifice, Plant, Pressure, Trap }
+
+const mill = Plant { steam_kj_per_kg: 2700.0, boiler_efficiency: 0.8, fuel_price_per_gj: 10.0 }
+
+fn surveyed_traps() -> List<Trap> {
+  dryer = Trap {
+    tag: "D-1",
+    area: "Dryers",
+    state: :blowing_through,
+    inlet: Pressure.bar_gauge(7.0),
+    return_line: Pressure.bar_gauge(0.5),
+    hours_per_year: 8000.0,
+    orifice: Orifice.millimeters(3.0),
+  }
+
+  tracer = Trap {
+    tag: "T-1",
+    area: "Tank farm",
+    state: :leaking,
+    inlet: Pressure.psi_gauge(50.0),
+    return_line: Pressure.psi_gauge(0.0),
+    hours_per_year: 4000.0,
+    orifice: Orifice.inches(0.125),
+  }
+
+  [
+    dryer,
+    Trap { ..dryer, tag: "D-2", state: :plugged },
+    tracer,
+    Trap { ..tracer, tag: "T-2", orifice: none, connection: :dn20 },
+  ]
+}
+
+fn print_report(traps: [Trap]) {
+  survey = traploss.survey(traps, mill)
+  for at, trap in traps { Console.print("{trap.tag}: {survey.traps[at]}") }
+  for area, total in survey.areas { Console.print("{area}: {total}") }
+  Console.print("Whole mill: {survey.total}")
+}
+
+fn main() {
+  traps = surveyed_traps()
+  print_report(traps) catch refusal {
+    Console.print("Refused: {refusal}. Assuming nominal sizes instead.")
+    print_report(traps.map(trap => traploss.assume_nominal_orifice(trap)))
+  }
+}
