@@ -109,6 +109,5 @@ proof fn drives_never_rise(
   claim steam_drive(lower_inlet, higher_return) <= steam_drive(inlet, return_line)
   claim water_drive(lower_inlet, higher_return) <= water_drive(inlet, return_line)
 
-  prove lower_inlet.isqrt() <= inlet.isqrt()
   prove choking_drop(lower_inlet) <= choking_drop(inlet)
 }

@@ -52,52 +52,6 @@ fn spare_heat_share(inlet_heat: Coordinate, return_heat: Coordinate) -> F64 {
   1.0 - F64(top_heat - inlet_heat) / F64(top_heat - return_heat)
 }
 
-pub proof fn flash_never_rises(
-  inlet: Pascals,
-  return_line: Pascals,
-  lower_inlet: Pascals,
-  higher_return: Pascals,
-) {
-  require lower_inlet <= inlet, return_line <= higher_return
-  claim flash_fraction(lower_inlet, higher_return) <= flash_fraction(inlet, return_line)
-
-  curve.never_falls(water_heat, lower_inlet, inlet)
-  curve.never_falls(water_heat, return_line, higher_return)
-  curve.never_falls(top_stays_liquid, return_line, higher_return)
-  prove top_flash(higher_return) <= top_flash(return_line)
-  share_never_rises(
-    water_heat.at(inlet),
-    water_heat.at(return_line),
-    water_heat.at(lower_inlet),
-    water_heat.at(higher_return),
-  )
-}
-
-proof fn share_never_rises(
-  inlet: Coordinate,
-  return_line: Coordinate,
-  cooler_inlet: Coordinate,
-  hotter_return: Coordinate,
-) {
-  require cooler_inlet <= inlet, return_line <= hotter_return
-  claim spare_heat_share(cooler_inlet, hotter_return) <= spare_heat_share(inlet, return_line)
-
-  prove spare_heat_share(cooler_inlet, hotter_return) <= spare_heat_share(inlet, hotter_return)
-
-  if hotter_return < inlet < top_heat {
-    quotient_falls(
-      F64(top_heat - inlet),
-      F64(top_heat - hotter_return),
-      F64(top_heat - return_line),
-    )
-  }
-}
-
-proof fn quotient_falls(dividend: F64, small: F64, large: F64) {
-  require 1.0 <= dividend <= 1e10, 1.0 <= small <= large <= 1e10
-  claim 1.0 - dividend / small <= 1.0 - dividend / large
-}
-
 fn tabulate(column: fn(Saturation) -> F64) -> Curve? {
   var points = List<Point>()
   for celsius in 0..=top_celsius {
@@ -172,4 +126,50 @@ fn series(terms: [(F64, F64)], x: F64) -> F64 {
 
 fn series_slope(terms: [(F64, F64)], x: F64) -> F64 {
   terms.sum(((coefficient, power)) => coefficient * power * x.pow(power - 1.0))
+}
+
+pub proof fn flash_never_rises(
+  inlet: Pascals,
+  return_line: Pascals,
+  lower_inlet: Pascals,
+  higher_return: Pascals,
+) {
+  require lower_inlet <= inlet, return_line <= higher_return
+  claim flash_fraction(lower_inlet, higher_return) <= flash_fraction(inlet, return_line)
+
+  curve.never_falls(water_heat, lower_inlet, inlet)
+  curve.never_falls(water_heat, return_line, higher_return)
+  curve.never_falls(top_stays_liquid, return_line, higher_return)
+  prove top_flash(higher_return) <= top_flash(return_line)
+  share_never_rises(
+    water_heat.at(inlet),
+    water_heat.at(return_line),
+    water_heat.at(lower_inlet),
+    water_heat.at(higher_return),
+  )
+}
+
+proof fn share_never_rises(
+  inlet: Coordinate,
+  return_line: Coordinate,
+  cooler_inlet: Coordinate,
+  hotter_return: Coordinate,
+) {
+  require cooler_inlet <= inlet, return_line <= hotter_return
+  claim spare_heat_share(cooler_inlet, hotter_return) <= spare_heat_share(inlet, return_line)
+
+  prove spare_heat_share(cooler_inlet, hotter_return) <= spare_heat_share(inlet, hotter_return)
+
+  if hotter_return < inlet < top_heat {
+    quotient_falls(
+      F64(top_heat - inlet),
+      F64(top_heat - hotter_return),
+      F64(top_heat - return_line),
+    )
+  }
+}
+
+proof fn quotient_falls(dividend: F64, small: F64, large: F64) {
+  require 1.0 <= dividend <= 1e10, 1.0 <= small <= large <= 1e10
+  claim 1.0 - dividend / small <= 1.0 - dividend / large
 }
