@@ -3,6 +3,7 @@
 ## Open questions about the spec
 - **What is "the nominal size for the trap's connection"?** It's taken as a typical orifice for a trap with that connection, such as 3 mm for DN15, and not as the pipe's own bore, which would give 25 times the loss. No standard fixes these sizes, so the owner should confirm them.
 - **How much condensate passes a failed trap?** The survey doesn't record it. Traps are taken to be sized at three times their load, so condensate takes a third of the opening and live steam the rest.
+- **Which method should the figures follow?** The spec names none, so README.md gives the one chosen. Its AM0017, IEC 60534 and IAPWS constants, and the steam table rows in the tests, were written without those documents at hand. Check them against the originals before an audit cites them.
 - **What is "all else being equal" when the pressure difference falls?** The inlet pressure falls, the return pressure rises, or both. A smaller difference at a higher inlet pressure can lose more, since that steam is denser.
 - **Is a plugged trap with an unknown orifice refused, or zero?** It's refused, like any trap with an unknown orifice. With an assumed orifice it's zero, and flagged.
 
@@ -12,7 +13,7 @@
 3. A trap whose orifice is unknown is refused, unless my program asked for the nominal size, and I can ban that.
 4. A figure is flagged exactly when it rests on an assumed orifice, whether it's a trap's or a total.
 5. Every trap counts once, in its own area and in the survey's total.
-6. No loss is negative, infinite or not a number, and a trap that passes steam never shows none.
+6. No loss is negative, infinite or not a number, and a trap that passes steam for an hour never shows zero.
 
 ## Other rules
 - A blowing or leaking trap whose return pressure is above its inlet pressure is refused, since the two were probably swapped. With equal pressures it loses nothing.
