@@ -162,6 +162,7 @@ pub fn Trap.refusal(self) -> Reason? {
 pub fn estimate(trap: Trap, plant: Plant) -> Estimate fails Refusal {
   spec is_open = trap.state is not :plugged
   spec difference = trap.inlet.pascals - trap.return_line.pascals
+  spec is_passing_steam = is_open and difference > 0 and trap.hours_per_year >= 1.0
 
   claim fails == (trap.orifice is none or (is_open and difference < 0))
   claim if succeeds {
@@ -172,8 +173,15 @@ pub fn estimate(trap: Trap, plant: Plant) -> Estimate fails Refusal {
   claim if succeeds { is_sane(result.loss) }
 
   // A real loss is never hidden.
-  claim if succeeds and is_open and difference > 0 and trap.hours_per_year >= 1.0 {
+  claim if succeeds and is_passing_steam {
     result.loss.live_kg > 0.0 and result.loss.energy_gj > 0.0
+  }
+
+  claim if succeeds { is_priced_for(result.loss, plant) }
+
+  // Fuel that has a price is never lost for free.
+  claim if succeeds and is_passing_steam and plant.fuel_price_per_gj >= 1e-9 {
+    result.loss.cost > 0.0
   }
 
   if trap.refusal() is some(reason) { fail Refusal { tag: trap.tag, reason } }
@@ -200,6 +208,8 @@ fn yearly_loss(live: F64, flash: F64, hours: F64, plant: Plant) -> Loss {
   claim is_sane(result)
   claim if hours == 0.0 { is_nothing(result) }
   claim if live >= 1e-6 and hours >= 0.2 { result.live_kg > 0.0 and result.energy_gj > 0.0 }
+  claim if live >= 1e-6 and hours >= 0.2 and plant.fuel_price_per_gj >= 1e-9 { result.cost > 0.0 }
+  claim is_priced_for(result, plant)
 
   live_kg = live * hours
   flash_kg = flash * hours
@@ -323,6 +333,14 @@ spec fn is_sane(loss: Loss) -> Bool {
     and 0.0 <= loss.flash_kg <= 1e13
     and 0.0 <= loss.energy_gj <= 1e12
     and 0.0 <= loss.cost <= 1e30
+}
+
+// The energy is the heat that this plant put into the steam, and the cost buys the fuel that its
+// boiler burns to make that heat.
+spec fn is_priced_for(loss: Loss, plant: Plant) -> Bool {
+  kilojoules = (loss.live_kg + loss.flash_kg) * plant.steam_kj_per_kg
+  fuel_gj = loss.energy_gj / plant.boiler_efficiency
+  loss.energy_gj == kilojoules / 1e6 and loss.cost == fuel_gj * plant.fuel_price_per_gj
 }
 
 spec fn is_at_most(loss: Loss, limit: Loss) -> Bool {

@@ -23,6 +23,48 @@ test "a blowing trap's year is as worked by hand" {
   expect is_near(loss.cost, 7688.0)
 }
 
+test "another plant's energy and cost are as worked by hand, from the same steam" {
+  oil_fired = Plant { steam_kj_per_kg: 2350.0, boiler_efficiency: 0.65, fuel_price_per_gj: 23.0 }
+  loss = estimate(blowing_trap(), oil_fired).loss
+  expect is_near(loss.live_kg, 157_640.0) and is_near(loss.flash_kg, 70_160.0)
+  expect is_near(loss.energy_gj, 535.3)  // 227.8 tonnes at 2.35 GJ each
+  expect is_near(loss.cost, 18_942.0)    // 823.6 GJ of fuel
+}
+
+test "any trap's year at any plant follows the method in README.md" (
+  drawn: Trap,
+  orifice: Orifice,
+  plant: Plant,
+) {
+  trap = usable(drawn, orifice)
+  (inlet, return_line) = (trap.inlet.pascals, trap.return_line.pascals)
+  hours = match trap.state {
+    :blowing_through => trap.hours_per_year
+    :leaking => trap.hours_per_year / 4.0
+    :plugged => 0.0
+  }
+
+  live_kg = hours * flow.live_steam(orifice.diameter, inlet, return_line)
+  flash_kg = hours * flow.flash_steam(orifice.diameter, inlet, return_line)
+  energy_gj = (live_kg / 1000.0 + flash_kg / 1000.0) * (plant.steam_kj_per_kg / 1000.0)
+  cost = plant.fuel_price_per_gj / plant.boiler_efficiency * energy_gj
+
+  loss = estimate(trap, plant).loss
+  expect agrees(loss.live_kg, live_kg) and agrees(loss.flash_kg, flash_kg)
+  expect agrees(loss.energy_gj, energy_gj) and agrees(loss.cost, cost)
+}
+
+// Makes a drawn trap one that isn't refused, so that no run is wasted.
+fn usable(trap: Trap, orifice: Orifice) -> Trap {
+  if trap.inlet.pascals >= trap.return_line.pascals { return Trap { ..trap, orifice } }
+  Trap { ..trap, orifice, inlet: trap.return_line, return_line: trap.inlet }
+}
+
+// The two differ only by rounding. Floats have fewer digits below 1e-308, which drawn hours reach.
+fn agrees(value: F64, expected: F64) -> Bool {
+  (value - expected).abs() <= 1e-14 * expected + 1e-300
+}
+
 test "a leaking trap loses a quarter of what a blowing one does" {
   blowing = estimate(blowing_trap(), gas_fired).loss
   expect estimate(Trap { ..blowing_trap(), state: :leaking }, gas_fired).loss == blowing / 4
