@@ -36,6 +36,9 @@ table nominal_diameter(connection: Connection) -> Millimeters {
   :dn50 => 12.5
 }
 
+// Nor can any other function here hand one out.
+claim never uses nominal_diameter except [assume_nominal_orifice]
+
 // Other modules can't write the flag, so it stays with the orifice wherever that's copied.
 pub type Orifice { pub readonly diameter: Millimeters, pub readonly is_assumed: Bool }
 

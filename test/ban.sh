@@ -1,6 +1,6 @@
 #!/bin/sh
 # Adds the package to an audit program, as a user would. The program has to be able to ban the
-# nominal-size assumption, and mustn't be able to clear a flag.
+# nominal-size assumption, and mustn't be able to get round the ban or to clear a flag.
 set -e
 
 package=$PWD
@@ -13,10 +13,12 @@ stet add "$package" audit/traploss > log 2>&1 || { cat log; exit 1; }
 
 # Writes a program that runs these lines on a trap whose orifice is unknown.
 program() {
+  lines=$*
   cat > src/main.stet <<END
 import audit/traploss
+$imports
 
-fn main() {
+fn main() $uses {
   plant = traploss.Plant { steam_kj_per_kg: 2700.0, boiler_efficiency: 0.8, fuel_price_per_gj: 10.0 }
   var trap = traploss.Trap {
     tag: "T-1",
@@ -41,26 +43,69 @@ prints() {
 }
 
 is_rejected() {
-  if stet build src/main.stet --dev -o audit > log 2>&1; then echo "built despite: $1"; exit 1; fi
+  if stet build src/main.stet --dev -o audit > log 2>&1; then echo "built: $lines"; exit 1; fi
   grep -q "$1" log || { cat log; exit 1; }
 }
 
+imports=
+uses=
 assume='trap = traploss.assume_nominal_orifice(trap)'
 loss='493 kg live, 219 kg flash, 1.9 GJ, cost 24.02'
 
 program "$assume"
 prints "$loss (orifice assumed)"
 
-program "$assume" 'if edit trap.orifice is some(orifice) { orifice.is_assumed = false }'
-is_rejected 'error: private-field'
+# A flag can't be cleared, and a flagged size or figure can't be moved to where there's no flag.
+found='var found = traploss.estimate(trap, plant)'
+clear='var clear = traploss.Estimate.zero()'
+survey='var survey = traploss.survey([trap], plant)'
 
-program "$assume" 'var found = traploss.estimate(trap, plant)' 'found.is_assumed = false'
-is_rejected 'error: private-field'
+is_private() {
+  program "$assume" "$@"
+  is_rejected 'error: private-field'
+}
 
-printf '\nlimits src/main.stet\n  nobody may use audit/traploss.assume_nominal_orifice\n' >> package.stet
+is_private 'if edit trap.orifice is some(orifice) { orifice.is_assumed = false }'
+is_private 'if edit trap.orifice is some(orifice) { orifice.diameter = 5.0 }'
+is_private 'trap.orifice = traploss.Orifice { diameter: 3.0, is_assumed: false }'
+is_private "$found" 'found.is_assumed = false'
+is_private "$found" "$clear" 'clear.loss = found.loss'
+is_private "$found" 'found = traploss.Estimate { loss: found.loss, is_assumed: false }'
+is_private "$survey" 'survey.traps.clear()'
+is_private "$survey" 'survey.areas["Dryers"] = traploss.Estimate.zero()'
+is_private "$survey" 'survey.total = traploss.Estimate.zero()'
 
+# Bare losses can't be added, since their sum would have no flag.
+program "$assume" "$found" '_ = found.loss + found.loss'
+is_rejected 'error: no-operator'
+
+# The nominal sizes can only be had from the marked function.
+program 'trap.orifice = traploss.Orifice.millimeters(traploss.nominal_diameter(:dn15))'
+is_rejected 'error: not-public.*nominal_diameter'
+
+# The flows, which have no flag, can't be called.
+imports='import audit/traploss/flow'
+program '_ = flow.live_steam(3.0, 801_325, 101_325)'
+is_rejected 'error: not-listed.*live_steam'
+imports=
+
+# The function is restricted, so a caller that lists what it uses has to name it.
+uses='uses Console, Log'
 program "$assume"
-is_rejected 'over-limits.*assume_nominal_orifice'
+is_rejected 'error: missing-uses.*assume_nominal_orifice'
+uses=
 
-program 'trap.orifice = traploss.Orifice.millimeters(3.0)'
-prints "$loss"
+# The ban works by the function's name, and as part of a ban on every opt-out.
+cp package.stet unlimited
+for banned in audit/traploss.assume_nominal_orifice 'other opt-outs'; do
+  { cat unlimited; printf '\nlimits src/main.stet\n  nobody may use %s\n' "$banned"; } > package.stet
+
+  program "$assume"
+  is_rejected 'over-limits.*assume_nominal_orifice'
+
+  program 'trap = [trap].map(traploss.assume_nominal_orifice)[0]'
+  is_rejected 'over-limits.*assume_nominal_orifice'
+
+  program 'trap.orifice = traploss.Orifice.millimeters(3.0)'
+  prints "$loss"
+done
