@@ -114,6 +114,8 @@ const no_loss = Loss { live_kg: 0.0, flash_kg: 0.0, energy_gj: 0.0, cost: 0.0 }
 
 // The loss of one trap or of several, and whether any of it rests on an assumed orifice.
 pub type Estimate { pub readonly loss: Loss, pub readonly is_assumed: Bool }
+  // No part is ever negative or not a number.
+  claim is_at_most(no_loss, @loss)
 
 // The total of no traps.
 pub fn Estimate.zero() -> Estimate {
@@ -309,6 +311,89 @@ pub proof fn loss_never_rises(trap: Trap, inlet: Pressure, return_line: Pressure
   }
 }
 
+// Nor does any part of an area's total or the survey's, when that happens at any number of traps.
+pub proof fn totals_never_rise(traps: [Trap], eased: [Trap], plant: Plant) {
+  require eased.size == traps.size, every i in 0..traps.size { is_eased(eased[i], traps[i]) }
+  claim if survey(traps, plant) returns before and survey(eased, plant) returns after {
+    is_at_most(after.total.loss, before.total.loss)
+  }
+
+  claim if survey(traps, plant) returns before and survey(eased, plant) returns after {
+    every name, area in after.areas {
+      before.areas.get(name) is some(limit) and is_at_most(area.loss, limit.loss)
+    }
+  }
+
+  if survey(traps, plant) returns before and survey(eased, plant) returns after {
+    prove every i in 0..traps.size { is_at_most(after.traps[i].loss, before.traps[i].loss) } by {
+      loss_never_rises(traps[i], eased[i].inlet, eased[i].return_line, plant)
+    }
+
+    sum_never_rises(before.traps, after.traps)
+    prove every name: Text {
+      is_at_most(sum_in(name, eased, after.traps).loss, sum_in(name, traps, before.traps).loss)
+    } by {
+      area_never_rises(name, traps, eased, before.traps, after.traps)
+    }
+  }
+}
+
+proof fn sum_never_rises(before: [Estimate], after: [Estimate]) {
+  require after.size == before.size
+  require every i in 0..before.size { is_at_most(after[i].loss, before[i].loss) }
+  claim is_at_most(sum_of(after).loss, sum_of(before).loss)
+
+  if before.size > 0 {
+    last = before.size - 1
+    sum_never_rises(before[..last], after[..last])
+    plus_never_rises(sum_of(before[..last]), before[last], sum_of(after[..last]), after[last])
+  }
+}
+
+proof fn area_never_rises(
+  area: Text,
+  traps: [Trap],
+  eased: [Trap],
+  before: [Estimate],
+  after: [Estimate],
+) {
+  require eased.size == traps.size, every i in 0..traps.size { eased[i].area == traps[i].area }
+  require after.size == before.size
+  require every i in 0..before.size { is_at_most(after[i].loss, before[i].loss) }
+  claim is_at_most(sum_in(area, eased, after).loss, sum_in(area, traps, before).loss)
+
+  if before.size > 0 {
+    last = before.size - 1
+    area_never_rises(area, traps, eased, before[..last], after[..last])
+    plus_never_rises(
+      sum_in(area, traps, before[..last]),
+      before[last],
+      sum_in(area, eased, after[..last]),
+      after[last],
+    )
+  }
+}
+
+proof fn plus_never_rises(a: Estimate, b: Estimate, less_a: Estimate, less_b: Estimate) {
+  require is_at_most(less_a.loss, a.loss), is_at_most(less_b.loss, b.loss)
+  claim is_at_most(less_a.plus(less_b).loss, a.plus(b).loss)
+
+  addition_never_rises(a.loss.live_kg, b.loss.live_kg, less_a.loss.live_kg, less_b.loss.live_kg)
+  addition_never_rises(a.loss.flash_kg, b.loss.flash_kg, less_a.loss.flash_kg, less_b.loss.flash_kg)
+  addition_never_rises(
+    a.loss.energy_gj, b.loss.energy_gj, less_a.loss.energy_gj, less_b.loss.energy_gj,
+  )
+  addition_never_rises(a.loss.cost, b.loss.cost, less_a.loss.cost, less_b.loss.cost)
+}
+
+proof fn addition_never_rises(a: F64, b: F64, less_a: F64, less_b: F64) {
+  require 0.0 <= less_a <= a, 0.0 <= less_b <= b
+  claim less_a + less_b <= a + b
+
+  prove less_a + less_b <= a + less_b
+  prove a + less_b <= a + b
+}
+
 proof fn less_flow_loses_less(
   live: F64,
   flash: F64,
@@ -351,6 +436,13 @@ spec fn is_at_most(loss: Loss, limit: Loss) -> Bool {
     and loss.flash_kg <= limit.flash_kg
     and loss.energy_gj <= limit.energy_gj
     and loss.cost <= limit.cost
+}
+
+// It's the same trap, but its inlet pressure may be lower and its return pressure higher.
+spec fn is_eased(eased: Trap, trap: Trap) -> Bool {
+  identical(eased, Trap { ..trap, inlet: eased.inlet, return_line: eased.return_line })
+    and eased.inlet.pascals <= trap.inlet.pascals
+    and eased.return_line.pascals >= trap.return_line.pascals
 }
 
 spec fn has_assumed_orifice(trap: Trap) -> Bool {

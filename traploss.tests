@@ -223,8 +223,20 @@ test "no loss rises as the pressures close in, a pascal at a time" {
     }
 
     saved = before - estimate(trap, gas_fired).loss
-    expect [saved.live_kg, saved.flash_kg, saved.energy_gj, saved.cost].all(part => part >= 0.0)
+    expect parts(saved).all(part => part >= 0.0)
   }
 }
+
+test "easing one trap's pressures lowers its area's total and the survey's, and no other" {
+  traps = [blowing_trap(), Trap { ..blowing_trap(), area: "Yard" }, blowing_trap()]
+  eased = Trap { ..traps[2], inlet: Pressure.bar_gauge(6.0), return_line: Pressure.bar_gauge(1.0) }
+  before = survey(traps, gas_fired)
+  after = survey([traps[0], traps[1], eased], gas_fired)
+  expect parts(before.total.loss - after.total.loss).all(part => part > 0.0)
+  expect parts(before.areas["Dryers"].loss - after.areas["Dryers"].loss).all(part => part > 0.0)
+  expect after.areas["Yard"] == before.areas["Yard"]
+}
+
+fn parts(loss: Loss) -> [F64; 4] { [loss.live_kg, loss.flash_kg, loss.energy_gj, loss.cost] }
 
 fn pressure(pascals: Int) -> Pressure { Pressure.bar_absolute(F64(pascals) / 1e5) }
