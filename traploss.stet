@@ -409,6 +409,68 @@ proof fn less_flow_loses_less(
   )
 }
 
+// A total is always finite, and never hides a trap by being less than that trap's own loss.
+pub proof fn totals_cover_their_traps(traps: [Trap], plant: Plant) {
+  claim if survey(traps, plant) returns found {
+    is_finite_total(found.total.loss)
+      and every each in found.traps { is_at_most(each.loss, found.total.loss) }
+  }
+
+  claim if survey(traps, plant) returns found {
+    every name, area in found.areas {
+      is_finite_total(area.loss) and every i, trap in traps {
+        if trap.area == name { is_at_most(found.traps[i].loss, area.loss) }
+      }
+    }
+  }
+
+  if survey(traps, plant) returns found {
+    prove every i in 0..traps.size { is_sane(found.traps[i].loss) }
+    sum_covers(found.traps)
+    prove every name: Text {
+      is_finite_total(sum_in(name, traps, found.traps).loss) and every i, trap in traps {
+        if trap.area == name {
+          is_at_most(found.traps[i].loss, sum_in(name, traps, found.traps).loss)
+        }
+      }
+    } by {
+      area_covers(name, traps, found.traps)
+    }
+  }
+}
+
+proof fn sum_covers(estimates: [Estimate]) {
+  require every each in estimates { is_sane(each.loss) }
+  claim is_finite_total(sum_of(estimates).loss)
+  claim every each in estimates { is_at_most(each.loss, sum_of(estimates).loss) }
+
+  if estimates.size > 0 {
+    last = estimates.size - 1
+    sum_covers(estimates[..last])
+    plus_covers(sum_of(estimates[..last]), estimates[last])
+  }
+}
+
+proof fn area_covers(area: Text, traps: [Trap], estimates: [Estimate]) {
+  require estimates.size <= traps.size, every each in estimates { is_sane(each.loss) }
+  claim is_finite_total(sum_in(area, traps, estimates).loss)
+  claim every i, each in estimates {
+    if traps[i].area == area { is_at_most(each.loss, sum_in(area, traps, estimates).loss) }
+  }
+
+  if estimates.size > 0 {
+    last = estimates.size - 1
+    area_covers(area, traps, estimates[..last])
+    plus_covers(sum_in(area, traps, estimates[..last]), estimates[last])
+  }
+}
+
+proof fn plus_covers(total: Estimate, one: Estimate) {
+  require is_finite_total(total.loss), is_sane(one.loss)
+  claim is_finite_total(total.plus(one).loss)
+  claim is_at_most(total.loss, total.plus(one).loss) and is_at_most(one.loss, total.plus(one).loss)
+}
+
 // The claims above are written in these terms.
 
 spec fn is_nothing(loss: Loss) -> Bool {
@@ -421,6 +483,15 @@ spec fn is_sane(loss: Loss) -> Bool {
     and 0.0 <= loss.flash_kg <= 1e13
     and 0.0 <= loss.energy_gj <= 1e12
     and 0.0 <= loss.cost <= 1e30
+}
+
+// No survey comes near this limit. It holds for any number of traps because one trap's loss is too
+// small to move a float of that size.
+spec fn is_finite_total(loss: Loss) -> Bool {
+  0.0 <= loss.live_kg <= 1e50
+    and 0.0 <= loss.flash_kg <= 1e50
+    and 0.0 <= loss.energy_gj <= 1e50
+    and 0.0 <= loss.cost <= 1e50
 }
 
 // The energy is the heat that this plant put into the steam, and the cost buys the fuel that its

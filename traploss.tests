@@ -178,6 +178,23 @@ test "a survey is refused for its first trap that can't be estimated" {
   expect survey(traps, gas_fired) fails Refusal { tag: "T-2", reason: :unknown_orifice }
 }
 
+test "a large survey of the costliest traps there can be still adds up" {
+  plant = Plant { steam_kj_per_kg: 10_000.0, boiler_efficiency: 0.01, fuel_price_per_gj: 1e15 }
+  trap = Trap {
+    ..blowing_trap(),
+    inlet: pressure(21_800_000),
+    return_line: pressure(612),
+    hours_per_year: 8784.0,
+    orifice: Orifice.millimeters(1000.0),
+  }
+
+  found = survey(List.filled_by(10_000, i => Trap { ..trap, area: "Line {i % 100}" }), plant)
+  one = estimate(trap, plant).loss
+  expect found.traps.size == 10_000 and found.areas.size == 100
+  expect is_near(found.total.loss.cost, 10_000.0 * one.cost)
+  expect found.areas.all((_, area) => is_near(area.loss.cost, 100.0 * one.cost))
+}
+
 type Area = north | south | yard
 
 test "totals match adding up each area's traps" (drawn: List<(Trap, Area, Orifice)>, plant: Plant) {
