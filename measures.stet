@@ -29,22 +29,85 @@ pub BadReading is Shown {
   }
 }
 
+// These claims write out their own numbers, so that a slip in a constant above can't change them.
 pub fn Pressure.bar_gauge(bar: F64) -> Pressure fails BadReading {
+  claim if -1.007 <= bar <= 216.98 { succeeds }
+  claim if succeeds { is_nearest(result, bar * 100_000.0 + 101_325.0) }
+
   nearest_pressure(bar * pascals_per_bar + atmosphere_pascals) else fail :pressure(bar)
 }
 
 pub fn Pressure.bar_absolute(bar: F64) -> Pressure fails BadReading {
+  claim if 0.00612 <= bar <= 218.0 { succeeds }
+  claim if succeeds { is_nearest(result, bar * 100_000.0) }
+
   nearest_pressure(bar * pascals_per_bar) else fail :pressure(bar)
 }
 
 pub fn Pressure.psi_gauge(psi: F64) -> Pressure fails BadReading {
+  claim if -14.6 <= psi <= 3147.0 { succeeds }
+  claim if succeeds { is_nearest(result, psi * 6_894.757_293_168 + 101_325.0) }
+
   nearest_pressure(psi * pascals_per_psi + atmosphere_pascals) else fail :pressure(psi)
 }
 
 pub fn Pressure.psi_absolute(psi: F64) -> Pressure fails BadReading {
+  claim if 0.089 <= psi <= 3161.0 { succeeds }
+  claim if succeeds { is_nearest(result, psi * 6_894.757_293_168) }
+
   nearest_pressure(psi * pascals_per_psi) else fail :pressure(psi)
 }
 
 fn nearest_pressure(pascals: F64) -> Pressure? {
+  claim if result is some(pressure) {
+    611.0 <= pascals <= 21_800_001.0 and F64(pressure.pascals) == pascals.round()
+  }
+
   Pressure { pascals: try Pascals.of(try pascals.round().to_int()) }
+}
+
+// A lower reading in the same unit never gives a higher pressure. So what's proved of a fall in
+// pascals holds for a fall in what the surveyor wrote down.
+pub proof fn readings_keep_their_order(low: F64, high: F64) {
+  require low <= high
+  claim if Pressure.bar_gauge(low) returns a and Pressure.bar_gauge(high) returns b {
+    a.pascals <= b.pascals
+  }
+
+  claim if Pressure.bar_absolute(low) returns a and Pressure.bar_absolute(high) returns b {
+    a.pascals <= b.pascals
+  }
+
+  claim if Pressure.psi_gauge(low) returns a and Pressure.psi_gauge(high) returns b {
+    a.pascals <= b.pascals
+  }
+
+  claim if Pressure.psi_absolute(low) returns a and Pressure.psi_absolute(high) returns b {
+    a.pascals <= b.pascals
+  }
+
+  rounding_keeps_order(
+    low * pascals_per_bar + atmosphere_pascals,
+    high * pascals_per_bar + atmosphere_pascals,
+  )
+  rounding_keeps_order(low * pascals_per_bar, high * pascals_per_bar)
+  rounding_keeps_order(
+    low * pascals_per_psi + atmosphere_pascals,
+    high * pascals_per_psi + atmosphere_pascals,
+  )
+  rounding_keeps_order(low * pascals_per_psi, high * pascals_per_psi)
+}
+
+proof fn rounding_keeps_order(low: F64, high: F64) {
+  require low <= high
+  claim if nearest_pressure(low) is some(a) and nearest_pressure(high) is some(b) {
+    a.pascals <= b.pascals
+  }
+
+  if 611.0 <= low and high <= 21_800_001.0 { prove low.round() <= high.round() }
+}
+
+// The prover needs a little over half a pascal, since this subtraction may round too.
+spec fn is_nearest(pressure: Pressure, pascals: F64) -> Bool {
+  (F64(pressure.pascals) - pascals).abs() <= 0.500_001
 }

@@ -16,6 +16,11 @@ test "a pressure is accepted only where saturated steam exists" {
   expect Pressure.psi_gauge(-15.0) fails :pressure(_)
 }
 
+test "a reading between two pascals goes to the nearer" {
+  expect Pressure.bar_absolute(1.000_004).pascals == 100_000
+  expect Pressure.bar_absolute(1.000_006).pascals == 100_001
+}
+
 test "a pressure that isn't a finite number is refused" {
   reading = each(0.0 / 0.0, F64.infinity(), -F64.infinity(), F64.max_value())
   expect Pressure.bar_gauge(reading) fails :pressure(_)
@@ -23,6 +28,11 @@ test "a pressure that isn't a finite number is refused" {
 }
 
 test "a refusal repeats the reading" {
+  expect Pressure.bar_gauge(300.0) fails :pressure(reading) and reading == 300.0
+  expect Pressure.bar_absolute(300.0) fails :pressure(reading) and reading == 300.0
+  expect Pressure.psi_gauge(4000.0) fails :pressure(reading) and reading == 4000.0
+  expect Pressure.psi_absolute(4000.0) fails :pressure(reading) and reading == 4000.0
+  expect "{BadReading.diameter(0.05)}" == "an orifice of 0.05 is outside 0.1 to 1000 mm"
   expect "{BadReading.pressure(-2.5)}"
     == "a pressure of -2.5 is outside 0.00612 to 218 bar absolute"
 }

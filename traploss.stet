@@ -44,13 +44,15 @@ pub type Orifice { pub readonly diameter: Millimeters, pub readonly is_assumed: 
 
 // These fail instead of returning none, which would pass for an orifice whose size is unknown.
 pub fn Orifice.millimeters(diameter: F64) -> Orifice fails BadReading {
+  claim succeeds == (0.1 <= diameter <= 1000.0)
   claim if succeeds { result.diameter == diameter and not result.is_assumed }
 
   measured(diameter) else fail :diameter(diameter)
 }
 
 pub fn Orifice.inches(diameter: F64) -> Orifice fails BadReading {
-  claim if succeeds { not result.is_assumed }
+  claim succeeds == (0.1 <= diameter * 25.4 <= 1000.0)
+  claim if succeeds { result.diameter == diameter * 25.4 and not result.is_assumed }
 
   measured(diameter * millimeters_per_inch) else fail :diameter(diameter)
 }
