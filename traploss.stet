@@ -158,6 +158,12 @@ pub Refusal is Shown {
 
 // Says why the trap can't be estimated, or returns none if it can.
 pub fn Trap.refusal(self) -> Reason? {
+  claim match result {
+    none => @orifice is not none and not is_reversed(self)
+    some(:unknown_orifice) => @orifice is none
+    some(:return_above_inlet) => @orifice is not none and is_reversed(self)
+  }
+
   if @orifice is none { return :unknown_orifice }
 
   // These were probably written the wrong way round, and an answer of zero would hide a real loss.
@@ -172,6 +178,7 @@ pub fn estimate(trap: Trap, plant: Plant) -> Estimate fails Refusal {
   spec is_passing_steam = is_open and difference > 0 and trap.hours_per_year >= 1.0
 
   claim fails == (trap.orifice is none or (is_open and difference < 0))
+  claim if fails Refusal(refusal) { is_refusal_of(refusal, trap) }
   claim if succeeds {
     trap.orifice is some(orifice) and result.is_assumed == orifice.is_assumed
   }
@@ -235,6 +242,11 @@ pub type Survey {
 // that left one out would understate the loss.
 pub fn survey(traps: [Trap], plant: Plant) -> Survey fails Refusal {
   claim fails == traps.any(trap => trap.refusal() is not none)
+  claim if fails Refusal(refusal) {
+    traps.first_where(trap => trap.refusal() is not none) is some(first)
+      and is_refusal_of(refusal, first)
+  }
+
   claim if succeeds {
     result.traps.size == traps.size
       and every i, trap in traps { identical(result.traps[i], estimate(trap, plant)) }
@@ -516,6 +528,14 @@ spec fn is_eased(eased: Trap, trap: Trap) -> Bool {
   identical(eased, Trap { ..trap, inlet: eased.inlet, return_line: eased.return_line })
     and eased.inlet.pascals <= trap.inlet.pascals
     and eased.return_line.pascals >= trap.return_line.pascals
+}
+
+spec fn is_reversed(trap: Trap) -> Bool {
+  trap.state is (:blowing_through | :leaking) and trap.inlet.pascals < trap.return_line.pascals
+}
+
+spec fn is_refusal_of(refusal: Refusal, trap: Trap) -> Bool {
+  refusal.tag == trap.tag and trap.refusal() == refusal.reason
 }
 
 spec fn has_assumed_orifice(trap: Trap) -> Bool {

@@ -104,6 +104,13 @@ test "an open trap whose pressures are the wrong way round is refused" {
   expect estimate(trap, gas_fired) fails Refusal { tag: "T-1", reason: :return_above_inlet }
 }
 
+test "a printed refusal names its trap and says why" {
+  expect "{Refusal { tag: "T-1", reason: :unknown_orifice }}"
+    == "trap T-1 has an orifice of unknown size"
+  expect "{Refusal { tag: "T-2", reason: :return_above_inlet }}"
+    == "trap T-2 passes steam, but its return pressure is above its inlet"
+}
+
 test "an orifice is read in millimeters or inches, and an impossible one is refused" {
   expect Orifice.inches(0.125).diameter == 3.175
   expect Orifice.millimeters(each(0.0, -3.0, 0.003, 1001.0, 0.0 / 0.0)) fails :diameter(_)
@@ -162,6 +169,14 @@ test "an assumed orifice flags its own area and the total, and no other area" {
   expect found.areas["Dryers"] == Estimate { loss: one * 2, is_assumed: false }
   expect found.areas["Boiler house"] == Estimate { loss: one, is_assumed: true }
   expect found.total == Estimate { loss: one * 3, is_assumed: true }
+}
+
+test "areas are matched by their exact names, and kept in the order that they first appear" {
+  names: List<Text> = ["Yard", "dryers", "Dryers", "Dryers ", ""]
+  traps = (names + names.reversed()).map(area => Trap { ..blowing_trap(), area })
+  found = survey(traps, gas_fired)
+  expect found.areas.keys() == names
+  expect found.areas.all((_, area) => area.loss == found.traps[0].loss * 2)
 }
 
 test "a survey of no traps loses nothing" {
