@@ -18,5 +18,6 @@
 ## Other rules
 - A blowing or leaking trap whose return pressure is above its inlet pressure is refused, since the two were probably swapped. With equal pressures it loses nothing.
 - Pressures are rounded to the nearest pascal. Gauge pressures are above a standard atmosphere.
+- A printed loss that's above zero, but would round to zero, is shown as "<1 kg", "<0.1 GJ" or "cost <0.01".
 - Areas are matched by their exact names, so "Dryers" and "dryers" are two areas.
 - A tag only names a trap in a refusal. Two records with the same tag both count, since one trap may be recorded for two seasons.

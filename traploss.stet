@@ -138,10 +138,21 @@ pub fn Estimate.plus(self, other: Estimate) -> Estimate {
 
 pub Estimate is Shown {
   fn text(self) -> Text {
+    claim if @is_assumed { result.ends_with(" (orifice assumed)") }
+
     flag = if @is_assumed { " (orifice assumed)" } else { "" }
-    steam = "{@loss.live_kg.to_fixed(0)} kg live, {@loss.flash_kg.to_fixed(0)} kg flash"
-    "{steam}, {@loss.energy_gj.to_fixed(1)} GJ, cost {@loss.cost.to_fixed(2)}{flag}"
+    steam = "{figure(@loss.live_kg, 0)} kg live, {figure(@loss.flash_kg, 0)} kg flash"
+    "{steam}, {figure(@loss.energy_gj, 1)} GJ, cost {figure(@loss.cost, 2)}{flag}"
   }
+}
+
+type Places = Int where 0 <= it <= 2
+
+// A loss that would round to zero says so, or it would pass for a plugged trap's.
+fn figure(value: F64, places: Places) -> Text {
+  rounded = value.to_fixed(places)
+  if value > 0.0 and rounded == 0.0.to_fixed(places) { return ["<1", "<0.1", "<0.01"][places] }
+  rounded
 }
 
 pub type Reason = unknown_orifice | return_above_inlet

@@ -154,6 +154,36 @@ test "a printed estimate shows its flag, even when the loss is zero" {
   expect "{estimate(plugged, gas_fired)}" == "{nothing} (orifice assumed)"
 }
 
+test "a small loss doesn't print like a plugged trap's" {
+  trap = Trap {
+    ..blowing_trap(),
+    state: :leaking,
+    hours_per_year: 1.0,
+    orifice: Orifice.millimeters(0.4),
+  }
+
+  expect "{estimate(trap, gas_fired)}" == "<1 kg live, <1 kg flash, <0.1 GJ, cost <0.01"
+}
+
+test "a figure is rounded as usual from half of its last digit" {
+  loss = Loss { live_kg: 0.5, flash_kg: 0.499, energy_gj: 0.05, cost: 0.005 }
+  expect "{Estimate { loss, is_assumed: false }}" == "1 kg live, <1 kg flash, 0.1 GJ, cost 0.01"
+}
+
+test "any estimate prints its flag, and prints zero only for no loss" (
+  drawn: Trap,
+  orifice: Orifice,
+  plant: Plant,
+) {
+  found = estimate(usable(drawn, orifice), plant)
+  text = "{found}"
+  expect text.ends_with(" (orifice assumed)") == orifice.is_assumed
+  expect text.starts_with("0 kg live") == (found.loss.live_kg == 0.0)
+  expect text.contains(", 0 kg flash") == (found.loss.flash_kg == 0.0)
+  expect text.contains(", 0.0 GJ") == (found.loss.energy_gj == 0.0)
+  expect text.contains("cost 0.00") == (found.loss.cost == 0.0)
+}
+
 test "an assumed orifice flags its own area and the total, and no other area" {
   traps = [
     Trap { ..blowing_trap(), area: "Dryers" },
