@@ -432,6 +432,32 @@ proof fn less_flow_loses_less(
     yearly_loss(less_live, less_flash, hours, plant),
     yearly_loss(live, flash, hours, plant),
   )
+
+  // One step for each rounding keeps the search short, which matters to an importer, who gets no
+  // saved proofs.
+  product_never_rises(live, less_live, hours)
+  product_never_rises(flash, less_flash, hours)
+  addition_never_rises(live * hours, flash * hours, less_live * hours, less_flash * hours)
+  (kg, less_kg) = (live * hours + flash * hours, less_live * hours + less_flash * hours)
+  product_never_rises(kg, less_kg, plant.steam_kj_per_kg)
+  (kj, less_kj) = (kg * plant.steam_kj_per_kg, less_kg * plant.steam_kj_per_kg)
+  quotient_never_rises(kj, less_kj, 1e6)
+  quotient_never_rises(kj / 1e6, less_kj / 1e6, plant.boiler_efficiency)
+  product_never_rises(
+    kj / 1e6 / plant.boiler_efficiency,
+    less_kj / 1e6 / plant.boiler_efficiency,
+    plant.fuel_price_per_gj,
+  )
+}
+
+proof fn product_never_rises(a: F64, less_a: F64, factor: F64) {
+  require 0.0 <= less_a <= a <= 1e20, 0.0 <= factor <= 1e20
+  claim 0.0 <= less_a * factor <= a * factor
+}
+
+proof fn quotient_never_rises(a: F64, less_a: F64, divisor: F64) {
+  require 0.0 <= less_a <= a <= 1e20, 0.01 <= divisor <= 1e20
+  claim 0.0 <= less_a / divisor <= a / divisor
 }
 
 // A total is always finite, and never hides a trap by being less than that trap's own loss.
