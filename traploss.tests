@@ -114,7 +114,14 @@ test "a printed refusal names its trap and says why" {
 test "an orifice is read in millimeters or inches, and an impossible one is refused" {
   expect Orifice.inches(0.125).diameter == 3.175
   expect Orifice.millimeters(each(0.0, -3.0, 0.003, 1001.0, 0.0 / 0.0)) fails :diameter(_)
-  expect Orifice.inches(40.0) fails :diameter(_)
+  expect Orifice.inches(40.0) fails :diameter(reading) and reading == 40.0
+}
+
+test "a leap year and a condensing boiler are accepted, and numbers in the wrong unit aren't" {
+  expect Hours.of(8784.0) is not none and Hours.of(8785.0) is none and Hours.of(-1.0) is none
+  expect Efficiency.of(1.08) is not none and Efficiency.of(80.0) is none
+  expect KjPerKg.of(2700.0) is not none and KjPerKg.of(2_700_000.0) is none
+  expect Price.of(0.0) is not none and Price.of(-1.0) is none
 }
 
 fn unsized_trap() -> Trap { Trap { ..blowing_trap(), orifice: none, connection: :dn15 } }
