@@ -6,10 +6,11 @@
 - **Which method should the figures follow?** The spec names none, so README.md gives the one chosen. Its AM0017, IEC 60534 and IAPWS constants, and the steam table rows in the tests, were written without those documents at hand. Check them against the originals before an audit cites them.
 - **What is "all else being equal" when the pressure difference falls?** The inlet pressure falls, the return pressure rises, or both. A smaller difference at a higher inlet pressure can lose more, since that steam is denser.
 - **Is a plugged trap with an unknown orifice refused, or zero?** It's refused, like any trap with an unknown orifice. With an assumed orifice it's zero, and flagged.
+- **Is a number taken out of an estimate a "result" that has to carry the flag?** It's taken not to be, so an estimate's `loss` and an orifice's `diameter` are bare numbers. README.md says where the flag stops. Flagging them too would change the interface.
 
 ## Rules that must always hold
 1. A plugged trap shows no loss.
-2. No loss rises when the pressure difference falls and all else stays the same.
+2. No loss rises when the pressure difference falls and all else stays the same, whether it's a trap's or a total.
 3. A trap whose orifice is unknown is refused, unless my program asked for the nominal size, and I can ban that.
 4. A figure is flagged exactly when it rests on an assumed orifice, whether it's a trap's or a total.
 5. Every trap counts once, in its own area and in the survey's total.

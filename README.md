@@ -53,6 +53,12 @@ limits src/main.stet
   nobody may use audit/traploss.assume_nominal_orifice
 ```
 
+## Where the flag stops
+The flag is on an `Orifice` and an `Estimate`, and your program can't clear it. It isn't on the numbers inside them.
+- **An estimate's `loss` has no flag.** `"{found}"` prints "(orifice assumed)", but `"{found.loss}"` and `"{found.loss.cost}"` don't, and nor does a sum that you make of such numbers. Add with `plus`, and if you lay out your own report, put `is_assumed` in it.
+- **An assumed diameter can be entered again as a measured one.** `Orifice.millimeters(orifice.diameter)` has no flag, since the package can't tell where a number came from. So if you save a survey, save an assumed orifice as unknown, or it will come back as measured.
+- **The ban only stops calls of `assume_nominal_orifice`,** in the program that its `limits` line names. It doesn't stop anyone from typing in a guess, even one from the table above.
+
 ## The method
 P₁ and P₂ are the absolute inlet and return pressures. The steam is taken to be saturated, and Cv = 22.1 × (diameter in inches)².
 
@@ -64,15 +70,33 @@ P₁ and P₂ are the absolute inlet and return pressures. The steam is taken to
 
 ## What's proved
 These hold for every input, rounding included.
+
+**Losses**
 - A plugged trap's steam, energy and cost are all zero.
-- No part of a trap's loss rises when its inlet pressure falls, its return pressure rises, or both.
-- A trap is refused exactly when its orifice is unknown, or it isn't plugged and its return pressure is above its inlet. A survey is refused exactly when one of its traps is.
-- An assumed orifice is marked and a measured one isn't. An estimate is flagged exactly when its orifice is marked, and a total exactly when one of its traps is flagged.
-- Each area's total is the sum of just its own traps, and the survey's total is the sum of them all.
-- A trap's loss is never negative, infinite or not a number. One that isn't plugged, and has an hour or more in service and any pressure difference, shows some live steam and energy.
+- No part of a trap's loss rises when its inlet pressure falls, its return pressure rises, or both. Nor does any part of an area's total or the survey's, when that happens at any number of its traps. This compares the same traps in the same order, with none refused before or after.
+- At any plant, a trap's energy and cost follow from its steam as the method says.
+- A trap that isn't plugged, and has an hour or more in service and a pressure difference of a pascal or more, loses some live steam and energy. It has a cost too, if fuel costs at least a billionth per GJ. That it loses flash steam is only tested.
+- No estimate is ever negative or not a number, and those of a trap, an area and a survey are finite. A total that you make with `plus` isn't proved finite.
+- Each area's total is the sum of just its own traps, and the survey's total is the sum of them all. Neither is less than any trap in it. The sums are rounded in the traps' order, so the areas may add up to the survey's total only to the last few digits.
+
+**Flags and refusals**
+- An assumed orifice is marked and a measured one isn't. An estimate is flagged exactly when its orifice is marked, and a total exactly when one of its traps is flagged. A flagged estimate prints with "(orifice assumed)". These stop [where the flag does](#where-the-flag-stops).
+- Only `assume_nominal_orifice` reads the table of nominal sizes, and it changes nothing but an unknown orifice.
+- A trap is refused exactly when its orifice is unknown, or it isn't plugged and its return pressure is above its inlet. A survey is refused exactly when one of its traps is. The refusal names the first such trap, and its reason.
+
+**Readings**
+- A pressure is converted to the nearest pascal, and a lower reading in the same unit never gives a higher pressure. A reading in range is accepted, though in psi and bar gauge the proof leaves out the last 0.01 bar at each end.
+- An orifice is accepted exactly when it's from 0.1 to 1000 mm, and keeps the size that was read.
+
+**Panics**
 - No call into the package panics.
 
+## What's checked at run time
+Hours and a plant's numbers are checked against their ranges where your program builds a `Trap` or a `Plant`, and one outside its range panics there.
+
 ## What's only tested
-- The size of the figures. Flash fractions are compared with steam table values, and the flows, energy and cost with worked examples and plain versions of the formulas. Nothing has been compared with measurements of real traps.
-- Converting units, and printing an estimate with its flag.
-- That the ban stops a build, and that another program can't clear a flag (test/ban.sh).
+- The size of the steam flows. Flash fractions are compared with steam table values, and the flows with worked examples and plain versions of the formulas. Nothing has been compared with measurements of real traps.
+- That a year's steam is those flows × the hours × the state's share, and the nominal sizes themselves.
+- The rest of printing: the figures, that a small loss isn't shown as zero, that an unflagged estimate shows no flag, and the wording of refusals.
+- That areas come in the order that they first appear.
+- That the ban stops a build, and that another program can't clear a flag, change a survey, add two `Loss` values with `+`, or reach the nominal table or the flows. The compiler enforces these, and test/ban.sh tries each.

@@ -89,6 +89,14 @@ program '_ = flow.live_steam(3.0, 801_325, 101_325)'
 is_rejected 'error: not-listed.*live_steam'
 imports=
 
+# README.md says that the flag stops at these two.
+program "$assume" "$found" 'Console.print("{found.loss}")'
+stet build src/main.stet --dev -o audit > log 2>&1 || { cat log; exit 1; }
+./audit | head -n 1 | grep live_kg | grep -qv assumed || { ./audit; exit 1; }
+
+program "$assume" 'trap.orifice = traploss.Orifice.millimeters(trap.orifice?.diameter else 0.0)'
+prints "$loss"
+
 # The function is restricted, so a caller that lists what it uses has to name it.
 uses='uses Console, Log'
 program "$assume"
