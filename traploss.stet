@@ -403,6 +403,7 @@ proof fn plus_never_rises(a: Estimate, b: Estimate, less_a: Estimate, less_b: Es
   require is_at_most(less_a.loss, a.loss), is_at_most(less_b.loss, b.loss)
   claim is_at_most(less_a.plus(less_b).loss, a.plus(b).loss)
 
+  // The same argument holds for each of the four parts.
   addition_never_rises(a.loss.live_kg, b.loss.live_kg, less_a.loss.live_kg, less_b.loss.live_kg)
   addition_never_rises(a.loss.flash_kg, b.loss.flash_kg, less_a.loss.flash_kg, less_b.loss.flash_kg)
   addition_never_rises(
@@ -415,6 +416,7 @@ proof fn addition_never_rises(a: F64, b: F64, less_a: F64, less_b: F64) {
   require 0.0 <= less_a <= a, 0.0 <= less_b <= b
   claim less_a + less_b <= a + b
 
+  // Rounding keeps the order when one side changes, so change them one at a time.
   prove less_a + less_b <= a + less_b
   prove a + less_b <= a + b
 }
@@ -476,7 +478,6 @@ pub proof fn totals_cover_their_traps(traps: [Trap], plant: Plant) {
   }
 
   if survey(traps, plant) returns found {
-    prove every i in 0..traps.size { is_sane(found.traps[i].loss) }
     sum_covers(found.traps)
     prove every name: Text {
       is_finite_total(sum_in(name, traps, found.traps).loss) and every i, trap in traps {
