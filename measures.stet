@@ -52,7 +52,7 @@ pub fn Pressure.psi_gauge(psi: F64) -> Pressure fails BadReading {
 }
 
 pub fn Pressure.psi_absolute(psi: F64) -> Pressure fails BadReading {
-  claim if 0.089 <= psi <= 3161.0 { succeeds }
+  claim if 0.089 <= psi <= 3161.8 { succeeds }
   claim if succeeds { is_nearest(result, psi * 6_894.757_293_168) }
 
   nearest_pressure(psi * pascals_per_psi) else fail :pressure(psi)
