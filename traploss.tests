@@ -153,6 +153,16 @@ test "nothing is assumed without a connection size" {
   expect estimate(trap, gas_fired) fails Refusal { reason: :unknown_orifice, .. }
 }
 
+test "assuming again after a connection is corrected gives the new connection's size" {
+  corrected = Trap { ..assume_nominal_orifice(unsized_trap()), connection: :dn50 }
+  expect assume_nominal_orifice(corrected).orifice == Orifice { diameter: 12.5, is_assumed: true }
+}
+
+test "assuming again after a connection is struck out gets the trap refused" {
+  struck_out = Trap { ..assume_nominal_orifice(unsized_trap()), connection: none }
+  expect assume_nominal_orifice(struck_out).refusal() == Reason.unknown_orifice
+}
+
 test "a printed estimate shows its flag, even when the loss is zero" {
   nothing = "0 kg live, 0 kg flash, 0.0 GJ, cost 0.00"
   expect "{estimate(Trap { ..blowing_trap(), state: :plugged }, gas_fired)}" == nothing
