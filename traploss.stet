@@ -87,6 +87,11 @@ pub restricted fn assume_nominal_orifice(trap: Trap) -> Trap {
     identical(result, trap)
   }
 
+  // No trap comes back with a guess that was made for some other connection.
+  claim if result.orifice is some(orifice) and orifice.is_assumed {
+    result.connection is some(connection) and orifice.diameter == nominal_diameter(connection)
+  }
+
   if trap.orifice is not none { return trap }
   connection = trap.connection else return trap
   Trap { ..trap, orifice: Orifice { diameter: nominal_diameter(connection), is_assumed: true } }
