@@ -40,7 +40,7 @@ An `Estimate` has the flag `is_assumed`, and a `loss` with `live_kg`, `flash_kg`
 A `Plant`'s `steam_kj_per_kg` is the heat that turns make-up water into the boiler's steam. Hours and a plant's numbers have ranged types, and a value outside the range panics. So check numbers from a file with `Hours.of`, `KjPerKg.of`, `Efficiency.of` and `Price.of`, which return none instead.
 
 ## Unknown orifices
-Record the trap with `orifice: none` and its pipe size, such as `connection: :dn20`, and pass it through `assume_nominal_orifice`. Its estimate is then flagged, and so is every total that includes it. A measured orifice is never replaced, and a trap with no connection size is still refused.
+Record the trap with `orifice: none` and its pipe size, such as `connection: :dn20`, and pass it through `assume_nominal_orifice`. Its estimate is then flagged, and so is every total that includes it. A measured orifice is never replaced, and a trap with no connection size is still refused. If you correct a trap's connection later, pass it through again, since it keeps the old guess until you do.
 
 | Connection | DN15 (½") | DN20 (¾") | DN25 (1") | DN32 (1¼") | DN40 (1½") | DN50 (2") |
 |-|-|-|-|-|-|-|
@@ -81,7 +81,7 @@ These hold for every input, rounding included.
 
 **Flags and refusals**
 - An assumed orifice is marked and a measured one isn't. An estimate is flagged exactly when its orifice is marked, and a total exactly when one of its traps is flagged. A flagged estimate prints with "(orifice assumed)". These stop [where the flag does](#where-the-flag-stops).
-- Only `assume_nominal_orifice` reads the table of nominal sizes, and it changes nothing but an unknown orifice.
+- Only `assume_nominal_orifice` reads the table of nominal sizes, and it changes nothing but an orifice that wasn't measured. That gets the size for the trap's present connection, or is left unknown if it has none.
 - A trap is refused exactly when its orifice is unknown, or it isn't plugged and its return pressure is above its inlet. A survey is refused exactly when one of its traps is. The refusal names the first such trap, and its reason.
 
 **Readings**

@@ -73,18 +73,18 @@ pub data Trap {
   connection: Connection? = none,
 }
 
-// Gives a trap whose orifice is unknown the nominal size for its connection. Any other trap is
-// returned as it was, so one with no connection recorded is still refused.
+// Gives a trap whose orifice wasn't measured the nominal size for its connection, in place of any
+// earlier guess. With no connection recorded, its orifice is left unknown, so it's refused.
 pub restricted fn assume_nominal_orifice(trap: Trap) -> Trap {
   weakens "An unknown orifice is guessed from the connection size, so its loss may be several times off."
 
   claim identical(result, Trap { ..trap, orifice: result.orifice })
-  claim if trap.orifice is none and trap.connection is some(connection) {
-    result.orifice is some(orifice)
-      and orifice.is_assumed
-      and orifice.diameter == nominal_diameter(connection)
-  } else {
+  claim if trap.orifice is some(orifice) and not orifice.is_assumed {
     identical(result, trap)
+  } else if trap.connection is none {
+    result.orifice is none
+  } else {
+    has_assumed_orifice(result)
   }
 
   // No trap comes back with a guess that was made for some other connection.
@@ -92,8 +92,8 @@ pub restricted fn assume_nominal_orifice(trap: Trap) -> Trap {
     result.connection is some(connection) and orifice.diameter == nominal_diameter(connection)
   }
 
-  if trap.orifice is not none { return trap }
-  connection = trap.connection else return trap
+  if trap.orifice is some(orifice) and not orifice.is_assumed { return trap }
+  connection = trap.connection else return Trap { ..trap, orifice: none }
   Trap { ..trap, orifice: Orifice { diameter: nominal_diameter(connection), is_assumed: true } }
 }
 
