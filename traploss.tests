@@ -117,6 +117,13 @@ test "an orifice is read in millimeters or inches, and an impossible one is refu
   expect Orifice.inches(40.0) fails :diameter(reading) and reading == 40.0
 }
 
+test "a refused reading is printed with the unit that it was given in" {
+  expect Orifice.inches(40.0) fails bad
+    and "{bad}" == "an orifice of 40 inches is outside 0.1 to 1000 mm"
+  expect Pressure.bar_gauge(217.5) fails bad
+    and "{bad}" == "a pressure of 217.5 bar gauge is outside 0.00612 to 218 bar absolute"
+}
+
 test "a leap year and a condensing boiler are accepted, and numbers in the wrong unit aren't" {
   expect Hours.of(8784.0) is not none and Hours.of(8785.0) is none and Hours.of(-1.0) is none
   expect Efficiency.of(1.08) is not none and Efficiency.of(80.0) is none
