@@ -124,6 +124,43 @@ test "a refused reading is printed with the unit that it was given in" {
     and "{bad}" == "a pressure of 217.5 bar gauge is outside 0.00612 to 218 bar absolute"
 }
 
+// Each unit as a person would write it, and how they'd convert it to bar absolute or to mm.
+table Written  | words: Str     | scale: F64          | offset: F64 {
+  bar_gauge    | "bar gauge"    | 1.0                 | 1.013_25
+  bar_absolute | "bar absolute" | 1.0                 | 0.0
+  psi_gauge    | "psi gauge"    | 0.068_947_572_931_7 | 1.013_25
+  psi_absolute | "psi absolute" | 0.068_947_572_931_7 | 0.0
+  millimeters  | "mm"           | 1.0                 | 0.0
+  inches       | "inches"       | 25.4                | 0.0
+}
+
+fn Written.read(self, reading: F64) {
+  match self {
+    :bar_gauge => _ = Pressure.bar_gauge(reading)
+    :bar_absolute => _ = Pressure.bar_absolute(reading)
+    :psi_gauge => _ = Pressure.psi_gauge(reading)
+    :psi_absolute => _ = Pressure.psi_absolute(reading)
+    :millimeters => _ = Orifice.millimeters(reading)
+    :inches => _ = Orifice.inches(reading)
+  }
+}
+
+test "any refusal of a reading repeats it with its unit, and is true as it's worded" (
+  reading: F64,
+) {
+  unit = each(Written.all)
+  unit.read(reading) catch bad {
+    (what, low, high, base) = if unit is (:millimeters | :inches) {
+      ("an orifice", 0.1, 1000.0, "mm")
+    } else {
+      ("a pressure", 0.00612, 218.0, "bar absolute")
+    }
+
+    expect "{bad}" == "{what} of {reading} {unit.words} is outside {low} to {high} {base}"
+    expect not (low <= reading * unit.scale + unit.offset <= high)
+  }
+}
+
 test "a leap year and a condensing boiler are accepted, and numbers in the wrong unit aren't" {
   expect Hours.of(8784.0) is not none and Hours.of(8785.0) is none and Hours.of(-1.0) is none
   expect Efficiency.of(1.08) is not none and Efficiency.of(80.0) is none
