@@ -35,6 +35,8 @@ That prints `Dryers: 157642 kg live, 59548 kg flash, 586.4 GJ, cost 7330.14`. de
 | `a.plus(b)`, `Estimate.zero()` | Make totals of your own that keep the flag. |
 | `assume_nominal_orifice(trap)` | See below. |
 
+A reading that's out of range fails with a `BadReading`, which holds the number and its unit.
+
 An `Estimate` has the flag `is_assumed`, and a `loss` with `live_kg`, `flash_kg`, `energy_gj` and `cost`.
 
 A `Plant`'s `steam_kj_per_kg` is the heat that turns make-up water into the boiler's steam. Hours and a plant's numbers have ranged types, and a value outside the range panics. So check numbers from a file with `Hours.of`, `KjPerKg.of`, `Efficiency.of` and `Price.of`, which return none instead.

@@ -17,14 +17,28 @@ pub type Millimeters = F64 where 0.1 <= it <= 1000.0
 // An absolute pressure.
 pub type Pressure { pub readonly pascals: Pascals }
 
-// A reading that no steam trap could have. It holds the number as it was given.
-pub type BadReading = pressure(F64) | diameter(F64)
+pub table PressureUnit | words: Str {
+  bar_gauge            | "bar gauge"
+  bar_absolute         | "bar absolute"
+  psi_gauge            | "psi gauge"
+  psi_absolute         | "psi absolute"
+}
+
+pub table LengthUnit | words: Str {
+  millimeters        | "mm"
+  inches             | "inches"
+}
+
+// A reading that no steam trap could have. It holds the number and its unit as they were given.
+pub type BadReading = pressure(F64, PressureUnit) | diameter(F64, LengthUnit)
 
 pub BadReading is Shown {
   fn text(self) -> Text {
     match self {
-      :pressure(reading) => "a pressure of {reading} is outside 0.00612 to 218 bar absolute"
-      :diameter(reading) => "an orifice of {reading} is outside 0.1 to 1000 mm"
+      :pressure(reading, unit) => {
+        "a pressure of {reading} {unit.words} is outside 0.00612 to 218 bar absolute"
+      }
+      :diameter(reading, unit) => "an orifice of {reading} {unit.words} is outside 0.1 to 1000 mm"
     }
   }
 }
@@ -34,28 +48,28 @@ pub fn Pressure.bar_gauge(bar: F64) -> Pressure fails BadReading {
   claim if -1.007 <= bar <= 216.98 { succeeds }
   claim if succeeds { is_nearest(result, bar * 100_000.0 + 101_325.0) }
 
-  nearest_pressure(bar * pascals_per_bar + atmosphere_pascals) else fail :pressure(bar)
+  nearest_pressure(bar * pascals_per_bar + atmosphere_pascals) else fail :pressure(bar, :bar_gauge)
 }
 
 pub fn Pressure.bar_absolute(bar: F64) -> Pressure fails BadReading {
   claim if 0.00612 <= bar <= 218.0 { succeeds }
   claim if succeeds { is_nearest(result, bar * 100_000.0) }
 
-  nearest_pressure(bar * pascals_per_bar) else fail :pressure(bar)
+  nearest_pressure(bar * pascals_per_bar) else fail :pressure(bar, :bar_absolute)
 }
 
 pub fn Pressure.psi_gauge(psi: F64) -> Pressure fails BadReading {
   claim if -14.6 <= psi <= 3147.0 { succeeds }
   claim if succeeds { is_nearest(result, psi * 6_894.757_293_168 + 101_325.0) }
 
-  nearest_pressure(psi * pascals_per_psi + atmosphere_pascals) else fail :pressure(psi)
+  nearest_pressure(psi * pascals_per_psi + atmosphere_pascals) else fail :pressure(psi, :psi_gauge)
 }
 
 pub fn Pressure.psi_absolute(psi: F64) -> Pressure fails BadReading {
   claim if 0.089 <= psi <= 3161.8 { succeeds }
   claim if succeeds { is_nearest(result, psi * 6_894.757_293_168) }
 
-  nearest_pressure(psi * pascals_per_psi) else fail :pressure(psi)
+  nearest_pressure(psi * pascals_per_psi) else fail :pressure(psi, :psi_absolute)
 }
 
 fn nearest_pressure(pascals: F64) -> Pressure? {

@@ -9,6 +9,8 @@ import ./measures { millimeters_per_inch }
 
 pub type Pressure = measures.Pressure
 pub type BadReading = measures.BadReading
+pub type PressureUnit = measures.PressureUnit
+pub type LengthUnit = measures.LengthUnit
 pub type Pascals = measures.Pascals
 pub type Millimeters = measures.Millimeters
 
@@ -47,14 +49,14 @@ pub fn Orifice.millimeters(diameter: F64) -> Orifice fails BadReading {
   claim succeeds == (0.1 <= diameter <= 1000.0)
   claim if succeeds { result.diameter == diameter and not result.is_assumed }
 
-  measured(diameter) else fail :diameter(diameter)
+  measured(diameter) else fail :diameter(diameter, :millimeters)
 }
 
 pub fn Orifice.inches(diameter: F64) -> Orifice fails BadReading {
   claim succeeds == (0.1 <= diameter * 25.4 <= 1000.0)
   claim if succeeds { result.diameter == diameter * 25.4 and not result.is_assumed }
 
-  measured(diameter * millimeters_per_inch) else fail :diameter(diameter)
+  measured(diameter * millimeters_per_inch) else fail :diameter(diameter, :inches)
 }
 
 fn measured(millimeters: F64) -> Orifice? {

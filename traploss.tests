@@ -113,8 +113,10 @@ test "a printed refusal names its trap and says why" {
 
 test "an orifice is read in millimeters or inches, and an impossible one is refused" {
   expect Orifice.inches(0.125).diameter == 3.175
-  expect Orifice.millimeters(each(0.0, -3.0, 0.003, 1001.0, 0.0 / 0.0)) fails :diameter(_)
-  expect Orifice.inches(40.0) fails :diameter(reading) and reading == 40.0
+  expect Orifice.millimeters(each(0.0, -3.0, 0.003, 1001.0, 0.0 / 0.0)) fails :diameter(
+    _, :millimeters,
+  )
+  expect Orifice.inches(40.0) fails :diameter(reading, :inches) and reading == 40.0
 }
 
 test "a refused reading is printed with the unit that it was given in" {
