@@ -89,6 +89,13 @@ test "nothing is lost without a pressure difference" {
   expect estimate(trap, gas_fired).loss == no_loss
 }
 
+test "a trap that loses live steam across a few pascals loses flash steam too" {
+  (inlet, return_line) = each((801_326, 801_325), (10_000_010, 10_000_000))
+  trap = Trap { ..blowing_trap(), inlet: pressure(inlet), return_line: pressure(return_line) }
+  expect "{estimate(trap, gas_fired)}".contains(" kg live, <1 kg flash")
+  expect estimate(trap, gas_fired).loss.flash_kg > 0.0
+}
+
 test "a trap with an unknown orifice is refused, in any state" {
   trap = Trap { ..blowing_trap(), state: each(State.all), orifice: none }
   expect estimate(trap, gas_fired) fails Refusal { tag: "T-1", reason: :unknown_orifice }
