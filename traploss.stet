@@ -206,7 +206,7 @@ pub fn estimate(trap: Trap, plant: Plant) -> Estimate fails Refusal {
 
   // A real loss is never hidden.
   claim if succeeds and is_passing_steam {
-    result.loss.live_kg > 0.0 and result.loss.energy_gj > 0.0
+    result.loss.live_kg > 0.0 and result.loss.flash_kg > 0.0 and result.loss.energy_gj > 0.0
   }
 
   claim if succeeds { is_priced_for(result.loss, plant) }
