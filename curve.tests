@@ -8,3 +8,5 @@ expect Curve.through(ramp.points) == ramp
 expect Curve.through([Point { x: 0, y: 1 }]) is none
 expect Curve.through([Point { x: 0, y: 1 }, Point { x: 0, y: 2 }]) is none
 expect Curve.through([Point { x: 0, y: 1 }, Point { x: 1, y: 0 }]) is none
+expect Curve.through([Point { x: 0, y: 1 }, Point { x: 2, y: 2 }]) is none
+expect Curve.through([Point { x: 0, y: 1 }, Point { x: 2, y: 3 }]) is not none

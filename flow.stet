@@ -34,14 +34,14 @@ pub fn live_steam(diameter: Millimeters, inlet: Pascals, return_line: Pascals) -
 // liquid formula of IEC 60534-2-1, whose constant is for kg/h and bar.
 pub fn flash_steam(diameter: Millimeters, inlet: Pascals, return_line: Pascals) -> F64 {
   claim 0.0 <= result <= 1e9
-  claim if return_line >= inlet { result == 0.0 }
+  claim if return_line < inlet { result >= 1e-30 } else { result == 0.0 }
 
   condensate(diameter, inlet, return_line) * steam.flash_fraction(inlet, return_line)
 }
 
 fn condensate(diameter: Millimeters, inlet: Pascals, return_line: Pascals) -> F64 {
   claim 0.0 <= result <= 1e9
-  claim if return_line >= inlet { result == 0.0 }
+  claim if return_line < inlet { result >= 1e-6 } else { result == 0.0 }
 
   factor = 27.3 * condensate_share / root_of_bar
   factor * flow_coefficient(diameter) * F64(water_drive(inlet, return_line))
@@ -68,7 +68,7 @@ fn steam_drive(inlet: Pascals, return_line: Pascals) -> Int {
 // Returns √(density × pressure drop).
 fn water_drive(inlet: Pascals, return_line: Pascals) -> Int {
   claim 0 <= result <= 150_000
-  claim if return_line >= inlet { result == 0 }
+  claim (result > 0) == (return_line < inlet)
 
   if return_line >= inlet { return 0 }
   (condensate_density * min(inlet - return_line, choking_drop(inlet))).isqrt()
@@ -77,7 +77,7 @@ fn water_drive(inlet: Pascals, return_line: Pascals) -> Int {
 // Returns the drop at which boiling water chokes on its own flash steam. That's FL² × (1 − FF) of
 // the inlet pressure, with FL = 0.9 and FF = 0.96 − 0.28 × √(inlet ÷ critical pressure).
 fn choking_drop(inlet: Pascals) -> Int {
-  claim result >= 0
+  claim result > 0
 
   81 * inlet * (4 * critical_root + 28 * inlet.isqrt()) / (100 * 100 * critical_root)
 }

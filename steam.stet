@@ -13,17 +13,21 @@ const critical_density = 322.0
 const top_celsius = 373
 const billion = 1_000_000_000.0
 
-// Water and steam at their boiling point. The heats are enthalpies, in J/kg.
+// Heats are in hundredths of a J/kg, since one pascal can add as little as 0.04 J/kg to the water.
+const heat_per_joule = 100.0
+
+// Water and steam at their boiling point. The heats are enthalpies.
 data Saturation { pascals: F64, water_heat: F64, steam_heat: F64 }
 
-// The heat in the hottest water of the table.
-const top_heat: Coordinate = nearest(saturation(top_celsius).water_heat) else panic("it's in range")
+// The hottest water of the table, and the heat in it.
+const top_row = saturation(top_celsius)
+const top_heat: Coordinate = nearest(top_row.water_heat) else panic("it's in range")
 
 const water_heat: Curve = tabulate(row => row.water_heat) else panic("it rises with pressure")
 
 // How much of the hottest water stays liquid when it's let down to each pressure, in billionths.
 const top_stays_liquid: Curve = tabulate(row => {
-  billion * (row.steam_heat - F64(top_heat)) / (row.steam_heat - row.water_heat)
+  billion * (row.steam_heat - top_row.water_heat) / (row.steam_heat - row.water_heat)
 }) else panic("it rises with pressure")
 
 // Returns the share, by mass, of boiling condensate that flashes on its way to the return line.
@@ -34,6 +38,12 @@ const top_stays_liquid: Curve = tabulate(row => {
 // that water's. Each of those can only fall.
 pub fn flash_fraction(inlet: Pascals, return_line: Pascals) -> F64 {
   claim 0.0 <= result <= 1.0
+  claim if return_line < inlet { result >= 1e-20 } by {
+    curve.rises_between_its_ends(water_heat, return_line, inlet)
+    curve.rises_between_its_ends(top_stays_liquid, return_line, inlet)
+    prove top_flash(return_line) >= 5e-10
+    prove spare_heat_share(water_heat.at(inlet), water_heat.at(return_line)) >= 1e-10
+  }
 
   top_flash(return_line) * spare_heat_share(water_heat.at(inlet), water_heat.at(return_line))
 }
@@ -46,6 +56,7 @@ fn top_flash(return_line: Pascals) -> F64 {
 
 fn spare_heat_share(inlet_heat: Coordinate, return_heat: Coordinate) -> F64 {
   claim 0.0 <= result <= 1.0
+  claim if return_heat < inlet_heat { result >= 1e-10 }
 
   if inlet_heat <= return_heat { return 0.0 }
   if inlet_heat >= top_heat { return 1.0 }
@@ -115,8 +126,8 @@ fn saturation(celsius: Int) -> Saturation {
 
   Saturation {
     pascals,
-    water_heat: alpha + kelvin / water_density * pascals_per_kelvin,
-    steam_heat: alpha + kelvin / steam_density * pascals_per_kelvin,
+    water_heat: heat_per_joule * (alpha + kelvin / water_density * pascals_per_kelvin),
+    steam_heat: heat_per_joule * (alpha + kelvin / steam_density * pascals_per_kelvin),
   }
 }
 

@@ -16,7 +16,7 @@ const printed: List<(Int, F64, F64)> = [
 
 test "the heat in water is within 0.1% of a printed steam table" {
   (kpa, water, _) = each(printed)
-  expect (F64(water_heat.at(kpa * 1000)) / 1000.0 / water - 1.0).abs() < 0.001
+  expect (F64(water_heat.at(kpa * 1000)) / 100_000.0 / water - 1.0).abs() < 0.001
 }
 
 test "the flash fraction is within 0.2% of what a printed steam table gives" {

@@ -240,6 +240,7 @@ fn yearly_loss(live: F64, flash: F64, hours: F64, plant: Plant) -> Loss {
   claim is_sane(result)
   claim if hours == 0.0 { is_nothing(result) }
   claim if live >= 1e-6 and hours >= 0.2 { result.live_kg > 0.0 and result.energy_gj > 0.0 }
+  claim if flash >= 1e-30 and hours >= 0.2 { result.flash_kg > 0.0 }
   claim if live >= 1e-6 and hours >= 0.2 and plant.fuel_price_per_gj >= 1e-9 { result.cost > 0.0 }
   claim is_priced_for(result, plant)
 
