@@ -87,7 +87,7 @@ These hold for every input, rounding included.
 - A trap is refused exactly when its orifice is unknown, or it isn't plugged and its return pressure is above its inlet. A survey is refused exactly when one of its traps is. The refusal names the first such trap, and its reason.
 
 **Readings**
-- A pressure is converted to the nearest pascal, and a lower reading in the same unit never gives a higher pressure. A reading in range is accepted, though in psi and bar gauge the proof leaves out the last 0.01 bar at each end.
+- A pressure is converted to the nearest pascal, and a lower reading in the same unit never gives a higher pressure. A reading in range is accepted.
 - An orifice is accepted exactly when it's from 0.1 to 1000 mm, and keeps the size that was read.
 
 **Panics**

@@ -46,6 +46,7 @@ pub BadReading is Shown {
 // These claims write out their own numbers, so that a slip in a constant above can't change them.
 pub fn Pressure.bar_gauge(bar: F64) -> Pressure fails BadReading {
   claim if -1.007 <= bar <= 216.98 { succeeds }
+  claim if is_in_steam_table(bar * 100_000.0 + 101_325.0) { succeeds }
   claim if succeeds { is_nearest(result, bar * 100_000.0 + 101_325.0) }
 
   nearest_pressure(bar * pascals_per_bar + atmosphere_pascals) else fail :pressure(bar, :bar_gauge)
@@ -60,6 +61,7 @@ pub fn Pressure.bar_absolute(bar: F64) -> Pressure fails BadReading {
 
 pub fn Pressure.psi_gauge(psi: F64) -> Pressure fails BadReading {
   claim if -14.6 <= psi <= 3147.0 { succeeds }
+  claim if is_in_steam_table(psi * 6_894.757_293_168 + 101_325.0) { succeeds }
   claim if succeeds { is_nearest(result, psi * 6_894.757_293_168 + 101_325.0) }
 
   nearest_pressure(psi * pascals_per_psi + atmosphere_pascals) else fail :pressure(psi, :psi_gauge)
@@ -67,6 +69,7 @@ pub fn Pressure.psi_gauge(psi: F64) -> Pressure fails BadReading {
 
 pub fn Pressure.psi_absolute(psi: F64) -> Pressure fails BadReading {
   claim if 0.089 <= psi <= 3161.8 { succeeds }
+  claim if is_in_steam_table(psi * 6_894.757_293_168) { succeeds }
   claim if succeeds { is_nearest(result, psi * 6_894.757_293_168) }
 
   nearest_pressure(psi * pascals_per_psi) else fail :pressure(psi, :psi_absolute)
@@ -120,6 +123,8 @@ proof fn rounding_keeps_order(low: F64, high: F64) {
 
   if 611.0 <= low and high <= 21_800_001.0 { prove low.round() <= high.round() }
 }
+
+spec fn is_in_steam_table(pascals: F64) -> Bool { 612.0 <= pascals <= 21_800_000.0 }
 
 // The prover needs a little over half a pascal, since this subtraction may round too.
 spec fn is_nearest(pressure: Pressure, pascals: F64) -> Bool {
