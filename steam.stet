@@ -41,6 +41,8 @@ pub fn flash_fraction(inlet: Pascals, return_line: Pascals) -> F64 {
   claim if return_line < inlet { result >= 1e-20 } by {
     curve.rises_between_its_ends(water_heat, return_line, inlet)
     curve.rises_between_its_ends(top_stays_liquid, return_line, inlet)
+
+    // Both curves are lower at the return line than at the inlet, so neither factor is zero.
     prove top_flash(return_line) >= 5e-10
     prove spare_heat_share(water_heat.at(inlet), water_heat.at(return_line)) >= 1e-10
   }
