@@ -216,6 +216,59 @@ test "assuming again after a connection is struck out gets the trap refused" {
   expect assume_nominal_orifice(struck_out).refusal() == Reason.unknown_orifice
 }
 
+// README.md's example, with its connection recorded.
+fn dryer_trap() -> Trap {
+  Trap { ..blowing_trap(), tag: "D-1", return_line: Pressure.bar_gauge(0.5), connection: :dn15 }
+}
+
+fn swapped(trap: Trap) -> Trap {
+  Trap { ..trap, inlet: trap.return_line, return_line: trap.inlet }
+}
+
+// What a report would print for the trap, which is its estimate or its refusal.
+fn printed(trap: Trap) -> Text {
+  found = estimate(trap, gas_fired) catch refusal { return "{refusal}" }
+  "{found}"
+}
+
+const too_wide = "trap D-1 has an orifice at least as wide as its connection"
+
+test "an open trap whose orifice is as wide as its connection, or wider, is refused" {
+  trap = Trap { ..dryer_trap(), state: each(State.blowing_through, State.leaking) }
+  expect printed(Trap { ..trap, orifice: Orifice.inches(3.0) }) == too_wide
+  expect printed(Trap { ..trap, orifice: Orifice.millimeters(15.0) }) == too_wide
+  expect printed(Trap { ..trap, orifice: Orifice.inches(1.0), connection: :dn25 }) == too_wide
+}
+
+test "an orifice that's narrower than its connection is accepted, however slightly" {
+  expect printed(Trap { ..dryer_trap(), orifice: Orifice.millimeters(14.9) })
+    .ends_with("cost 180818.27")
+  expect Trap { ..dryer_trap(), orifice: Orifice.inches(0.5) }.refusal() is none
+}
+
+test "an orifice's width isn't checked if the trap is plugged, or has no connection recorded" {
+  trap = Trap { ..dryer_trap(), orifice: Orifice.inches(3.0) }
+  expect printed(Trap { ..trap, connection: none }).ends_with("cost 4729113.19")
+  expect printed(Trap { ..trap, state: :plugged }) == "0 kg live, 0 kg flash, 0.0 GJ, cost 0.00"
+}
+
+test "a trap is refused for its width before its pressures" {
+  trap = swapped(dryer_trap())
+  expect printed(Trap { ..trap, orifice: Orifice.millimeters(20.0) }) == too_wide
+  expect printed(trap) == "trap D-1 passes steam, but its return pressure is above its inlet"
+}
+
+test "a survey is refused for a wide orifice that comes before an unknown one" {
+  traps = [
+    Trap { ..dryer_trap(), tag: "A" },
+    Trap { ..dryer_trap(), tag: "B", orifice: Orifice.millimeters(20.0), connection: :dn20 },
+    Trap { ..dryer_trap(), tag: "C", orifice: none },
+  ]
+
+  expect survey(traps, gas_fired) fails refusal
+    and "{refusal}" == "trap B has an orifice at least as wide as its connection"
+}
+
 test "a printed estimate shows its flag, even when the loss is zero" {
   nothing = "0 kg live, 0 kg flash, 0.0 GJ, cost 0.00"
   expect "{estimate(Trap { ..blowing_trap(), state: :plugged }, gas_fired)}" == nothing
