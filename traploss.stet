@@ -27,6 +27,15 @@ pub table State   | open_share: F64 {
 // The size of a trap's pipe connection. In inches, these are ½, ¾, 1, 1¼, 1½ and 2.
 pub type Connection = dn15 | dn20 | dn25 | dn32 | dn40 | dn50
 
+table width(connection: Connection) -> Millimeters {
+  :dn15 => 15.0
+  :dn20 => 20.0
+  :dn25 => 25.0
+  :dn32 => 32.0
+  :dn40 => 40.0
+  :dn50 => 50.0
+}
+
 // A typical orifice for each. This is private, so that a program can't get a nominal size without
 // the marked function.
 table nominal_diameter(connection: Connection) -> Millimeters {
@@ -203,6 +212,11 @@ pub fn estimate(trap: Trap, plant: Plant) -> Estimate fails Refusal {
 
   claim if succeeds and trap.state is :plugged { is_nothing(result.loss) }
   claim if succeeds { is_sane(result.loss) }
+
+  // Nothing is ever lost through an orifice that couldn't be inside its pipe.
+  claim if succeeds and trap.orifice is some(orifice) and trap.connection is some(connection) {
+    orifice.diameter < width(connection) or is_nothing(result.loss)
+  }
 
   // A real loss is never hidden.
   claim if succeeds and is_passing_steam {

@@ -240,6 +240,11 @@ test "an open trap whose orifice is as wide as its connection, or wider, is refu
   expect printed(Trap { ..trap, orifice: Orifice.inches(1.0), connection: :dn25 }) == too_wide
 }
 
+test "a connection's width is its DN number in millimeters" {
+  connection = each(Connection.all)
+  expect connection.name == "dn{width(connection)}"
+}
+
 test "an orifice that's narrower than its connection is accepted, however slightly" {
   expect printed(Trap { ..dryer_trap(), orifice: Orifice.millimeters(14.9) })
     .ends_with("cost 180818.27")
