@@ -41,6 +41,17 @@ An `Estimate` has the flag `is_assumed`, and a `loss` with `live_kg`, `flash_kg`
 
 A `Plant`'s `steam_kj_per_kg` is the heat that turns make-up water into the boiler's steam. Hours and a plant's numbers have ranged types, and a value outside the range panics. So check numbers from a file with `Hours.of`, `KjPerKg.of`, `Efficiency.of` and `Price.of`, which return none instead.
 
+## Refusals
+A trap with several things wrong gets the first of these reasons.
+
+| Reason | When |
+|-|-|
+| `:unknown_orifice` | Its orifice is none, even if it's plugged. |
+| `:orifice_too_wide` | It's blowing or leaking, and its measured orifice is as wide as its `connection`, or wider. A connection's width is its DN number in millimeters. |
+| `:return_above_inlet` | It's blowing or leaking, and its return pressure is above its inlet pressure. |
+
+**With no connection recorded, an orifice's width isn't checked,** so record one even if you measured the orifice. A slip that still fits the pipe passes too, such as ½ inch (12.7 mm) on DN15.
+
 ## Unknown orifices
 Record the trap with `orifice: none` and its pipe size, such as `connection: :dn20`, and pass it through `assume_nominal_orifice`. Its estimate is then flagged, and so is every total that includes it. A measured orifice is never replaced, and a trap with no connection size is still refused. If you correct a trap's connection later, pass it through again, since it keeps the old guess until you do.
 
@@ -75,6 +86,7 @@ These hold for every input, rounding included.
 
 **Losses**
 - A plugged trap's steam, energy and cost are all zero.
+- No loss above zero comes from an orifice that's as wide as its trap's recorded connection, or wider.
 - No part of a trap's loss rises when its inlet pressure falls, its return pressure rises, or both. Nor does any part of an area's total or the survey's, when that happens at any number of its traps. This compares the same traps in the same order, with none refused before or after.
 - At any plant, a trap's energy and cost follow from its steam as the method says.
 - A trap that isn't plugged, and has an hour or more in service and a pressure difference of a pascal or more, loses some live steam, flash steam and energy. It has a cost too, if fuel costs at least a billionth per GJ.
@@ -84,7 +96,7 @@ These hold for every input, rounding included.
 **Flags and refusals**
 - An assumed orifice is marked and a measured one isn't. An estimate is flagged exactly when its orifice is marked, and a total exactly when one of its traps is flagged. A flagged estimate prints with "(orifice assumed)". These stop [where the flag does](#where-the-flag-stops).
 - Only `assume_nominal_orifice` reads the table of nominal sizes, and it changes nothing but an orifice that wasn't measured. That gets the size for the trap's present connection, or is left unknown if it has none.
-- A trap is refused exactly when its orifice is unknown, or it isn't plugged and its return pressure is above its inlet. A survey is refused exactly when one of its traps is. The refusal names the first such trap, and its reason.
+- A trap is refused exactly when its orifice is unknown, or it isn't plugged and either its orifice is as wide as its connection or its return pressure is above its inlet. A survey is refused exactly when one of its traps is. The refusal names the first such trap, and its first reason.
 
 **Readings**
 - A pressure is converted to the nearest pascal, and a lower reading in the same unit never gives a higher pressure. A reading in range is accepted.
@@ -99,6 +111,7 @@ Hours and a plant's numbers are checked against their ranges where your program 
 ## What's only tested
 - The size of the steam flows. Flash fractions are compared with steam table values, and the flows with worked examples and plain versions of the formulas. Nothing has been compared with measurements of real traps.
 - That a year's steam is those flows × the hours × the state's share, and the nominal sizes themselves.
+- That a connection's width is its DN number.
 - The rest of printing: the figures, that a small loss isn't shown as zero, that an unflagged estimate shows no flag, and the wording of refusals.
 - That areas come in the order that they first appear.
 - That the ban stops a build, and that another program can't clear a flag, change a survey, add two `Loss` values with `+`, or reach the nominal table or the flows. The compiler enforces these, and test/ban.sh tries each.

@@ -171,7 +171,7 @@ fn figure(value: F64, places: Places) -> Text {
   rounded
 }
 
-pub type Reason = unknown_orifice | return_above_inlet
+pub type Reason = unknown_orifice | return_above_inlet | orifice_too_wide
 pub data Refusal { tag: Text, reason: Reason }
 
 pub Refusal is Shown {
@@ -179,22 +179,32 @@ pub Refusal is Shown {
     match @reason {
       :unknown_orifice => "trap {@tag} has an orifice of unknown size"
       :return_above_inlet => "trap {@tag} passes steam, but its return pressure is above its inlet"
+      :orifice_too_wide => "trap {@tag} has an orifice at least as wide as its connection"
     }
   }
 }
 
-// Says why the trap can't be estimated, or returns none if it can.
+// Says why the trap can't be estimated, or returns none if it can. If several things are wrong, it
+// gives the first that's checked here.
 pub fn Trap.refusal(self) -> Reason? {
   claim match result {
-    none => @orifice is not none and not is_reversed(self)
+    none => @orifice is not none and not is_too_wide(self) and not is_reversed(self)
     some(:unknown_orifice) => @orifice is none
-    some(:return_above_inlet) => @orifice is not none and is_reversed(self)
+    some(:orifice_too_wide) => is_too_wide(self)
+    some(:return_above_inlet) =>
+      @orifice is not none and not is_too_wide(self) and is_reversed(self)
   }
 
-  if @orifice is none { return :unknown_orifice }
+  orifice = @orifice else return :unknown_orifice
+  if @state is :plugged { return none }
+
+  // This is probably in the wrong unit, or the pipe's own size, and would overstate the loss.
+  if @connection is some(connection) and orifice.diameter >= width(connection) {
+    return :orifice_too_wide
+  }
 
   // These were probably written the wrong way round, and an answer of zero would hide a real loss.
-  if @state is not :plugged and @return_line.pascals > @inlet.pascals { return :return_above_inlet }
+  if @return_line.pascals > @inlet.pascals { return :return_above_inlet }
   none
 }
 
@@ -204,7 +214,7 @@ pub fn estimate(trap: Trap, plant: Plant) -> Estimate fails Refusal {
   spec difference = trap.inlet.pascals - trap.return_line.pascals
   spec is_passing_steam = is_open and difference > 0 and trap.hours_per_year >= 1.0
 
-  claim fails == (trap.orifice is none or (is_open and difference < 0))
+  claim fails == (trap.orifice is none or is_too_wide(trap) or (is_open and difference < 0))
   claim if fails Refusal(refusal) { is_refusal_of(refusal, trap) }
   claim if succeeds {
     trap.orifice is some(orifice) and result.is_assumed == orifice.is_assumed
@@ -588,6 +598,13 @@ spec fn is_eased(eased: Trap, trap: Trap) -> Bool {
   identical(eased, Trap { ..trap, inlet: eased.inlet, return_line: eased.return_line })
     and eased.inlet.pascals <= trap.inlet.pascals
     and eased.return_line.pascals >= trap.return_line.pascals
+}
+
+spec fn is_too_wide(trap: Trap) -> Bool {
+  trap.state is (:blowing_through | :leaking)
+    and trap.orifice is some(orifice)
+    and trap.connection is some(connection)
+    and width(connection) <= orifice.diameter
 }
 
 spec fn is_reversed(trap: Trap) -> Bool {

@@ -55,9 +55,15 @@ test "any trap's year at any plant follows the method in README.md" (
 }
 
 // Makes a drawn trap one that isn't refused, so that no run is wasted.
-fn usable(trap: Trap, orifice: Orifice) -> Trap {
-  if trap.inlet.pascals >= trap.return_line.pascals { return Trap { ..trap, orifice } }
-  Trap { ..trap, orifice, inlet: trap.return_line, return_line: trap.inlet }
+fn usable(drawn: Trap, orifice: Orifice) -> Trap {
+  trap = fitted(drawn, orifice)
+  if trap.inlet.pascals >= trap.return_line.pascals { trap } else { swapped(trap) }
+}
+
+// Gives the trap this orifice, and a connection that agrees with it.
+fn fitted(trap: Trap, orifice: Orifice) -> Trap {
+  fits = trap.connection is some(connection) and orifice.diameter < width(connection)
+  Trap { ..trap, orifice, connection: if fits { trap.connection } else { none } }
 }
 
 // The two differ only by rounding. Floats have fewer digits below 1e-308, which drawn hours reach.
@@ -372,7 +378,7 @@ type Area = north | south | yard
 
 test "totals match adding up each area's traps" (drawn: List<(Trap, Area, Orifice)>, plant: Plant) {
   traps = drawn
-    .map(((trap, area, orifice)) => Trap { ..trap, area: area.name, orifice })
+    .map(((trap, area, orifice)) => Trap { ..fitted(trap, orifice), area: area.name })
     .filter(trap => trap.refusal() is none)
 
   found = survey(traps, plant)
