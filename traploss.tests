@@ -280,6 +280,34 @@ test "a survey is refused for a wide orifice that comes before an unknown one" {
     and "{refusal}" == "trap B has an orifice at least as wide as its connection"
 }
 
+fn guessed_trap() -> Trap {
+  assume_nominal_orifice(Trap { ..dryer_trap(), orifice: none })
+}
+
+const stale_guess = "trap D-1 has an orifice that was assumed for another connection"
+
+test "a guess is refused in any state once its connection is changed or struck out" {
+  trap = Trap { ..guessed_trap(), state: each(State.all) }
+  expect printed(Trap { ..trap, connection: :dn50 }) == stale_guess
+  expect printed(Trap { ..trap, connection: none }) == stale_guess
+}
+
+test "a trap with a corrected connection is estimated once it's assumed again" {
+  expect printed(assume_nominal_orifice(Trap { ..guessed_trap(), connection: :dn50 }))
+    == "2736834 kg live, 1033814 kg flash, 10180.8 GJ, cost 127259.38 (orifice assumed)"
+}
+
+test "a guess can be copied only to a trap with the same connection" {
+  next = Trap { ..dryer_trap(), tag: "D-2", orifice: guessed_trap().orifice }
+  expect printed(next).ends_with("cost 7330.14 (orifice assumed)")
+  expect printed(Trap { ..next, connection: :dn20 })
+    == "trap D-2 has an orifice that was assumed for another connection"
+}
+
+test "a trap is refused for its guess before its pressures" {
+  expect printed(Trap { ..swapped(guessed_trap()), connection: :dn20 }) == stale_guess
+}
+
 test "a printed estimate shows its flag, even when the loss is zero" {
   nothing = "0 kg live, 0 kg flash, 0.0 GJ, cost 0.00"
   expect "{estimate(Trap { ..blowing_trap(), state: :plugged }, gas_fired)}" == nothing
