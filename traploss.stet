@@ -344,6 +344,18 @@ pub fn survey(traps: [Trap], plant: Plant) -> Survey fails Refusal {
   Survey { traps: estimates, areas, total }
 }
 
+// However a trap came by its assumed orifice, if it's accepted then it loses just what it would
+// with a measured orifice of the nominal size for the connection that it now records.
+pub proof fn guesses_follow_their_connection(trap: Trap, plant: Plant) {
+  require has_assumed_orifice(trap)
+  claim if estimate(trap, plant) returns guessed {
+    trap.connection is some(connection)
+      and Orifice.millimeters(nominal_diameter(connection)) returns orifice
+      and estimate(Trap { ..trap, orifice }, plant) returns known
+      and identical(guessed.loss, known.loss)
+  }
+}
+
 // No part of a loss rises when the inlet pressure falls, the return pressure rises, or both.
 pub proof fn loss_never_rises(trap: Trap, inlet: Pressure, return_line: Pressure, plant: Plant) {
   require inlet.pascals <= trap.inlet.pascals, trap.return_line.pascals <= return_line.pascals
