@@ -13,11 +13,12 @@
 ## Rules that must always hold
 1. A plugged trap shows no loss.
 2. No loss rises when the pressure difference falls and all else stays the same, whether it's a trap's or a total.
-3. A trap whose orifice is unknown is refused, unless my program asked for the nominal size, and I can ban that.
+3. A trap whose orifice is unknown is refused, unless my program asked for the nominal size. No program gets a nominal size without that call, and I can ban it.
 4. A figure is flagged exactly when it rests on an assumed orifice, whether it's a trap's or a total.
 5. Every trap counts once, in its own area and in the survey's total.
 6. No loss is negative, infinite or not a number, and a trap that passes steam for an hour never shows zero.
 7. No loss above zero is ever worked out from an orifice that's as wide as its trap's recorded connection.
+8. Every accepted trap with an assumed orifice is estimated at the nominal size for the connection that it records.
 
 ## Other rules
 - A trap whose inlet and return pressures are equal is accepted, and loses nothing.

@@ -47,13 +47,14 @@ A trap with several things wrong gets the first of these reasons.
 | Reason | When |
 |-|-|
 | `:unknown_orifice` | Its orifice is none, even if it's plugged. |
+| `:stale_guess` | Its orifice was assumed for another connection than the one that it now records, or it now records none, even if it's plugged. |
 | `:orifice_too_wide` | It's blowing or leaking, and its measured orifice is as wide as its `connection`, or wider. A connection's width is its DN number in millimeters. |
 | `:return_above_inlet` | It's blowing or leaking, and its return pressure is above its inlet pressure. |
 
 **With no connection recorded, an orifice's width isn't checked,** so record one even if you measured the orifice. A slip that still fits the pipe passes too, such as ½ inch (12.7 mm) on DN15.
 
 ## Unknown orifices
-Record the trap with `orifice: none` and its pipe size, such as `connection: :dn20`, and pass it through `assume_nominal_orifice`. Its estimate is then flagged, and so is every total that includes it. A measured orifice is never replaced, and a trap with no connection size is still refused. If you correct a trap's connection later, pass it through again, since it keeps the old guess until you do.
+Record the trap with `orifice: none` and its pipe size, such as `connection: :dn20`, and pass it through `assume_nominal_orifice`. Its estimate is then flagged, and so is every total that includes it. A measured orifice is never replaced, and a trap with no connection size is still refused. A guess is good only for the connection that it was made for, which the orifice holds as `assumed_for`. So if you correct a trap's connection later, or copy its orifice to a trap with another, that trap is refused until you pass it through again.
 
 | Connection | DN15 (½") | DN20 (¾") | DN25 (1") | DN32 (1¼") | DN40 (1½") | DN50 (2") |
 |-|-|-|-|-|-|-|
@@ -96,7 +97,8 @@ These hold for every input, rounding included.
 **Flags and refusals**
 - An assumed orifice is marked and a measured one isn't. An estimate is flagged exactly when its orifice is marked, and a total exactly when one of its traps is flagged. A flagged estimate prints with "(orifice assumed)". These stop [where the flag does](#where-the-flag-stops).
 - Only `assume_nominal_orifice` reads the table of nominal sizes, and it changes nothing but an orifice that wasn't measured. That gets the size for the trap's present connection, or is left unknown if it has none.
-- A trap is refused exactly when its orifice is unknown, or it isn't plugged and either its orifice is as wide as its connection or its return pressure is above its inlet. A survey is refused exactly when one of its traps is. The refusal names the first such trap, and its first reason.
+- An accepted trap with an assumed orifice loses just what it would with a measured orifice of the nominal size for the connection that it records. A trap that's just been given a guess is refused for nothing but its pressures.
+- A trap is refused exactly when one of [the four reasons](#refusals) holds. A survey is refused exactly when one of its traps is. The refusal names the first such trap, and its first reason.
 
 **Readings**
 - A pressure is converted to the nearest pascal, and a lower reading in the same unit never gives a higher pressure. A reading in range is accepted.
@@ -114,4 +116,4 @@ Hours and a plant's numbers are checked against their ranges where your program 
 - That a connection's width is its DN number.
 - The rest of printing: the figures, that a small loss isn't shown as zero, that an unflagged estimate shows no flag, and the wording of refusals.
 - That areas come in the order that they first appear.
-- That the ban stops a build, and that another program can't clear a flag, change a survey, add two `Loss` values with `+`, or reach the nominal table or the flows. The compiler enforces these, and test/ban.sh tries each.
+- That the ban stops a build, and that another program can't clear a flag, change what a guess was made for, change a survey, add two `Loss` values with `+`, or reach the nominal table or the flows. The compiler enforces these, and test/ban.sh tries each.

@@ -50,8 +50,15 @@ table nominal_diameter(connection: Connection) -> Millimeters {
 // Nor can any other function here hand one out.
 claim never uses nominal_diameter except [assume_nominal_orifice]
 
-// Other modules can't write the flag, so it stays with the orifice wherever that's copied.
-pub type Orifice { pub readonly diameter: Millimeters, pub readonly is_assumed: Bool }
+// Other modules can't write these fields, so the flag, and the connection that a guess was made
+// for, stay with the orifice wherever that's copied.
+pub type Orifice {
+  pub readonly diameter: Millimeters,
+  pub readonly is_assumed: Bool,
+  pub readonly assumed_for: Connection?,
+}
+  claim @is_assumed == (@assumed_for is not none)
+  claim if @assumed_for is some(connection) { @diameter == nominal_diameter(connection) }
 
 // These fail instead of returning none, which would pass for an orifice whose size is unknown.
 pub fn Orifice.millimeters(diameter: F64) -> Orifice fails BadReading {
@@ -69,7 +76,7 @@ pub fn Orifice.inches(diameter: F64) -> Orifice fails BadReading {
 }
 
 fn measured(millimeters: F64) -> Orifice? {
-  Orifice { diameter: try Millimeters.of(millimeters), is_assumed: false }
+  Orifice { diameter: try Millimeters.of(millimeters), is_assumed: false, assumed_for: none }
 }
 
 // What a surveyor records of one failed trap.
@@ -103,9 +110,13 @@ pub restricted fn assume_nominal_orifice(trap: Trap) -> Trap {
     result.connection is some(connection) and orifice.diameter == nominal_diameter(connection)
   }
 
+  // A fresh guess is never refused for its size.
+  claim if has_assumed_orifice(result) { result.refusal() is (none | some(:return_above_inlet)) }
+
   if trap.orifice is some(orifice) and not orifice.is_assumed { return trap }
   connection = trap.connection else return Trap { ..trap, orifice: none }
-  Trap { ..trap, orifice: Orifice { diameter: nominal_diameter(connection), is_assumed: true } }
+  diameter = nominal_diameter(connection)
+  Trap { ..trap, orifice: Orifice { diameter, is_assumed: true, assumed_for: connection } }
 }
 
 // These ranges are far wider than any plant needs. They keep every loss finite.
@@ -171,7 +182,7 @@ fn figure(value: F64, places: Places) -> Text {
   rounded
 }
 
-pub type Reason = unknown_orifice | return_above_inlet | orifice_too_wide
+pub type Reason = unknown_orifice | return_above_inlet | orifice_too_wide | stale_guess
 pub data Refusal { tag: Text, reason: Reason }
 
 pub Refusal is Shown {
@@ -180,6 +191,7 @@ pub Refusal is Shown {
       :unknown_orifice => "trap {@tag} has an orifice of unknown size"
       :return_above_inlet => "trap {@tag} passes steam, but its return pressure is above its inlet"
       :orifice_too_wide => "trap {@tag} has an orifice at least as wide as its connection"
+      :stale_guess => "trap {@tag} has an orifice that was assumed for another connection"
     }
   }
 }
@@ -187,15 +199,21 @@ pub Refusal is Shown {
 // Says why the trap can't be estimated, or returns none if it can. If several things are wrong, it
 // gives the first that's checked here.
 pub fn Trap.refusal(self) -> Reason? {
-  claim match result {
-    none => @orifice is not none and not is_too_wide(self) and not is_reversed(self)
-    some(:unknown_orifice) => @orifice is none
-    some(:orifice_too_wide) => is_too_wide(self)
-    some(:return_above_inlet) =>
-      @orifice is not none and not is_too_wide(self) and is_reversed(self)
-  }
+  claim result
+    == if @orifice is none {
+      some(Reason.unknown_orifice)
+    } else if has_stale_guess(self) {
+      some(Reason.stale_guess)
+    } else if is_too_wide(self) {
+      some(Reason.orifice_too_wide)
+    } else if is_reversed(self) {
+      some(Reason.return_above_inlet)
+    } else {
+      none
+    }
 
   orifice = @orifice else return :unknown_orifice
+  if orifice.is_assumed and orifice.assumed_for != @connection { return :stale_guess }
   if @state is :plugged { return none }
 
   // This is probably in the wrong unit, or the pipe's own size, and would overstate the loss.
@@ -214,7 +232,8 @@ pub fn estimate(trap: Trap, plant: Plant) -> Estimate fails Refusal {
   spec difference = trap.inlet.pascals - trap.return_line.pascals
   spec is_passing_steam = is_open and difference > 0 and trap.hours_per_year >= 1.0
 
-  claim fails == (trap.orifice is none or is_too_wide(trap) or (is_open and difference < 0))
+  claim fails
+    == (trap.orifice is none or has_stale_guess(trap) or is_too_wide(trap) or is_reversed(trap))
   claim if fails Refusal(refusal) { is_refusal_of(refusal, trap) }
   claim if succeeds {
     trap.orifice is some(orifice) and result.is_assumed == orifice.is_assumed
@@ -610,6 +629,15 @@ spec fn is_eased(eased: Trap, trap: Trap) -> Bool {
   identical(eased, Trap { ..trap, inlet: eased.inlet, return_line: eased.return_line })
     and eased.inlet.pascals <= trap.inlet.pascals
     and eased.return_line.pascals >= trap.return_line.pascals
+}
+
+// This goes by the size, and not by `assumed_for` as the code does. They agree because no two
+// connections have the same nominal size.
+spec fn has_stale_guess(trap: Trap) -> Bool {
+  trap.orifice is some(orifice)
+    and orifice.is_assumed
+    and not (trap.connection is some(connection)
+      and orifice.diameter == nominal_diameter(connection))
 }
 
 spec fn is_too_wide(trap: Trap) -> Bool {

@@ -62,6 +62,10 @@ fn usable(drawn: Trap, orifice: Orifice) -> Trap {
 
 // Gives the trap this orifice, and a connection that agrees with it.
 fn fitted(trap: Trap, orifice: Orifice) -> Trap {
+  if orifice.is_assumed {
+    return Trap { ..trap, orifice, connection: orifice.assumed_for }
+  }
+
   fits = trap.connection is some(connection) and orifice.diameter < width(connection)
   Trap { ..trap, orifice, connection: if fits { trap.connection } else { none } }
 }
@@ -214,7 +218,8 @@ test "nothing is assumed without a connection size" {
 
 test "assuming again after a connection is corrected gives the new connection's size" {
   corrected = Trap { ..assume_nominal_orifice(unsized_trap()), connection: :dn50 }
-  expect assume_nominal_orifice(corrected).orifice == Orifice { diameter: 12.5, is_assumed: true }
+  expect assume_nominal_orifice(corrected).orifice
+    == Orifice { diameter: 12.5, is_assumed: true, assumed_for: :dn50 }
 }
 
 test "assuming again after a connection is struck out gets the trap refused" {

@@ -67,7 +67,8 @@ is_private() {
 
 is_private 'if edit trap.orifice is some(orifice) { orifice.is_assumed = false }'
 is_private 'if edit trap.orifice is some(orifice) { orifice.diameter = 5.0 }'
-is_private 'trap.orifice = traploss.Orifice { diameter: 3.0, is_assumed: false }'
+is_private 'if edit trap.orifice is some(orifice) { orifice.assumed_for = :dn50 }'
+is_private 'trap.orifice = traploss.Orifice { diameter: 3.0, is_assumed: false, assumed_for: none }'
 is_private "$found" 'found.is_assumed = false'
 is_private "$found" "$clear" 'clear.loss = found.loss'
 is_private "$found" 'found = traploss.Estimate { loss: found.loss, is_assumed: false }'
