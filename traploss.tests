@@ -187,6 +187,17 @@ test "a leap year and a condensing boiler are accepted, and numbers in the wrong
   expect Price.of(0.0) is not none and Price.of(-1.0) is none
 }
 
+test "a steam heat outside 1500 to 4000 kJ/kg is out of range, however slightly" {
+  heat = each(2.7, 1160.0, 1499.9, 1500.0.nextafter(0.0), 4000.0.nextafter(5000.0), 4000.1)
+  expect KjPerKg.of(heat) is none
+}
+
+test "a steam heat at either end of its range is accepted, and priced" {
+  (heat, cost) = each((1500.0, "4072.30"), (4000.0, "10859.47"))
+  plant = Plant { ..gas_fired, steam_kj_per_kg: try KjPerKg.of(heat) }
+  expect estimate(dryer_trap(), plant).loss.cost.to_fixed(2) == cost
+}
+
 fn unsized_trap() -> Trap { Trap { ..blowing_trap(), orifice: none, connection: :dn15 } }
 
 test "a connection size alone doesn't get a trap estimated" {
