@@ -192,6 +192,23 @@ test "a steam heat outside 1500 to 4000 kJ/kg is out of range, however slightly"
   expect KjPerKg.of(heat) is none
 }
 
+// In kJ/kg, from saturated steam on hot feedwater to superheated steam on cold make-up water.
+type BoilerHeat = F64 where 1500.0 <= it <= 3450.0
+
+table HeatUnit  | kj_per_kg: F64 {
+  j_per_kg      | 0.001
+  btu_per_lb    | 2.326
+  kwh_per_tonne | 3.6
+  kcal_per_kg   | 4.1868
+  mj_per_kg     | 1000.0
+  kwh_per_kg    | 3600.0
+}
+
+test "a boiler's steam heat is in range in kJ/kg, and in no other usual unit" (heat: BoilerHeat) {
+  expect KjPerKg.of(heat) is not none
+  expect KjPerKg.of(heat / each(HeatUnit.all).kj_per_kg) is none
+}
+
 test "a steam heat at either end of its range is accepted, and priced" {
   (heat, cost) = each((1500.0, "4072.30"), (4000.0, "10859.47"))
   plant = Plant { ..gas_fired, steam_kj_per_kg: try KjPerKg.of(heat) }
