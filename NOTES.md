@@ -5,7 +5,6 @@
 - **How much condensate passes a failed trap?** The survey doesn't record it. Traps are taken to be sized at three times their load, so condensate takes a third of the opening and live steam the rest. That's AM0017's figure for drip and tracer traps. For a process trap, such as a dryer's, it gives 56% more live steam than AM0017 would. Should a trap record its duty?
 - **Which method should the figures follow?** The spec names none, so README.md gives the one chosen. Its AM0017, IEC 60534 and IAPWS constants, and the steam table rows in the tests, were written without those documents at hand. Check them against the originals before an audit cites them.
 - **Should flash steam count toward the energy and cost?** It all does, though a healthy trap makes flash steam too, so a repair may save less than the cost shown. It's 27% of the cost in README.md's example. The fixed water density also overstates it above 7 bar, by about 35% at 200 bar. The alternative is to price the two kinds of steam apart.
-- **Should a number that's possible, but surely a slip, be refused?** A `steam_kj_per_kg` of 2.7, meant as MJ, makes the energy and cost 1000 times too small. The alternative is to narrow that range.
 - **What is "all else being equal" when the pressure difference falls?** The inlet pressure falls, the return pressure rises, or both. A smaller difference at a higher inlet pressure can lose more, since that steam is denser.
 - **Is a plugged trap with an unknown orifice refused, or zero?** It's refused, like any trap with an unknown orifice. With an assumed orifice it's zero, and flagged.
 - **Is a number taken out of an estimate a "result" that has to carry the flag?** It's taken not to be, so an estimate's `loss` and an orifice's `diameter` are bare numbers. A report that prints `loss.cost` shows a guess with no flag, unless it adds one. README.md says where the flag stops. Flagging them too would change the interface.

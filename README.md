@@ -39,7 +39,7 @@ A reading that's out of range fails with a `BadReading`, which holds the number 
 
 An `Estimate` has the flag `is_assumed`, and a `loss` with `live_kg`, `flash_kg`, `energy_gj` and `cost`.
 
-A `Plant`'s `steam_kj_per_kg` is the heat that turns make-up water into the boiler's steam. Hours and a plant's numbers have ranged types, and a value outside the range panics. So check numbers from a file with `Hours.of`, `KjPerKg.of`, `Efficiency.of` and `Price.of`, which return none instead.
+A `Plant`'s `steam_kj_per_kg` is the heat that turns make-up water into the boiler's steam, from 1500 to 4000 with both included. Hours and a plant's numbers have ranged types, and a value outside the range panics. So check numbers from a file with `Hours.of`, `KjPerKg.of`, `Efficiency.of` and `Price.of`, which return none instead.
 
 ## Refusals
 A trap with several things wrong gets the first of these reasons.
@@ -115,5 +115,6 @@ Hours and a plant's numbers are checked against their ranges where your program 
 - That a year's steam is those flows × the hours × the state's share, and the nominal sizes themselves.
 - That a connection's width is its DN number.
 - The rest of printing: the figures, that a small loss isn't shown as zero, that an unflagged estimate shows no flag, and the wording of refusals.
+- The ends of the range of steam heats, and that a heat of up to 3450 kJ/kg falls outside it if it's given in MJ/kg, Btu/lb or another usual unit. From 3489 kJ/kg up, a heat given in Btu/lb is in range, and passes.
 - That areas come in the order that they first appear.
 - That the ban stops a build, and that another program can't clear a flag, change what a guess was made for, change a survey, add two `Loss` values with `+`, or reach the nominal table or the flows. The compiler enforces these, and test/ban.sh tries each.

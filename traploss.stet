@@ -119,8 +119,10 @@ pub restricted fn assume_nominal_orifice(trap: Trap) -> Trap {
   Trap { ..trap, orifice: Orifice { diameter, is_assumed: true, assumed_for: connection } }
 }
 
+// This is narrow so that a heat in another unit, such as MJ/kg or Btu/lb, falls outside it.
+pub type KjPerKg = F64 where 1500.0 <= it <= 4000.0
+
 // These ranges are far wider than any plant needs. They keep every loss finite.
-pub type KjPerKg = F64 where 1.0 <= it <= 10_000.0
 pub type Efficiency = F64 where 0.01 <= it <= 1.2  // It can pass 1 on a fuel's net heating value.
 pub type Price = F64 where 0.0 <= it <= 1e15
 

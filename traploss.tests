@@ -419,7 +419,7 @@ test "a survey is refused for its first trap that can't be estimated" {
 }
 
 test "a large survey of the costliest traps there can be still adds up" {
-  plant = Plant { steam_kj_per_kg: 10_000.0, boiler_efficiency: 0.01, fuel_price_per_gj: 1e15 }
+  plant = Plant { steam_kj_per_kg: 4000.0, boiler_efficiency: 0.01, fuel_price_per_gj: 1e15 }
   trap = Trap {
     ..blowing_trap(),
     inlet: pressure(21_800_000),
