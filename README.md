@@ -92,7 +92,7 @@ These hold for every input, rounding included.
 - No loss above zero comes from an orifice that's as wide as its trap's recorded connection, or wider.
 - No part of a trap's loss rises when its inlet pressure falls, its return pressure rises, or both. Nor does any part of an area's total or the survey's, when that happens at any number of its traps. This compares the same traps in the same order, with none refused before or after.
 - At any plant, a trap's energy and cost follow from its steam as the method says.
-- A trap that isn't plugged, and has an hour or more in service and a pressure difference of a pascal or more, loses some live steam, flash steam and energy. It has a cost too, if fuel costs at least a billionth per GJ.
+- An accepted trap that isn't plugged, and has an hour or more in service and a pressure difference of a pascal or more, loses some live steam, flash steam and energy. It has a cost too, if fuel costs at least a billionth per GJ.
 - No estimate is ever negative or not a number, and those of a trap, an area and a survey are finite. A total that you make with `plus` isn't proved finite.
 - Each area's total is the sum of just its own traps, and the survey's total is the sum of them all. Neither is less than any trap in it. The sums are rounded in the traps' order, so the areas may add up to the survey's total only to the last few digits.
 
