@@ -12,6 +12,11 @@ None.
 6. No loss is negative, infinite or not a number, and a trap that passes steam for an hour never shows zero.
 7. No loss above zero is ever worked out from an orifice that's as wide as its trap's recorded connection.
 8. Every accepted trap with an assumed orifice is estimated at the nominal size for the connection that it records.
+9. A plan never spends more than its budget, and every record counts in exactly one repair, chosen or deferred.
+10. No part of a repair's saving is more than its records lose, and no payback is negative, infinite or not a number.
+11. Every saving, repair and plan that rests on an assumed orifice is flagged.
+
+Each of these holds for drip and process traps alike.
 
 ## Other rules
 - A smaller pressure difference at a higher inlet pressure can lose more, since that steam is denser.
@@ -19,4 +24,10 @@ None.
 - Pressures are rounded to the nearest pascal. Gauge pressures are above a standard atmosphere.
 - A printed loss that's above zero, but would round to zero, is shown as "<1 kg", "<0.1 GJ" or "cost <0.01".
 - Areas are matched by their exact names, so "Dryers" and "dryers" are two areas.
-- A tag only names a trap in a refusal. Two records with the same tag both count, since one trap may be recorded for two seasons.
+- Two records with the same tag both count in a survey, since one trap may be recorded for two seasons. If their area is the same too, a plan makes them one repair. Tags are matched exactly, as areas are.
+- A repair's saving that's above zero, but would round to zero, is shown as "<0.01", and such a payback as "<0.1".
+- The "larger saving" that breaks a tie is the one with the larger cost, and not the one with more steam.
+- Paybacks tie only if they're equal as computed. Two that are equal on paper can differ in their last digit, and then the shorter goes first.
+- A free repair that saves anything pays back in 0.0 months. One that saves nothing never pays back, so it's deferred unless its trap is plugged.
+- A joint payback is 12 × the spend ÷ the chosen saving's cost, and never pays back by the same rule as a repair's.
+- Rule 2 is about losses. A plan's chosen or deferred saving can rise when a pressure difference falls, since that can change what's chosen.
