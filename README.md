@@ -16,6 +16,7 @@ fn main() {
     return_line: Pressure.bar_gauge(0.5),
     hours_per_year: 8000.0,
     orifice: Orifice.millimeters(3.0),  // or none, if it's unknown
+    duty: :drip,  // which is the default, or :process
   }
 
   survey = traploss.survey([trap], plant)
@@ -74,11 +75,12 @@ The flag is on an `Orifice` and an `Estimate`, and your program can't clear it. 
 - **The ban only stops calls of `assume_nominal_orifice`,** in the program that its `limits` line names. It doesn't stop anyone from typing in a guess, even one from the table above.
 
 ## The method
-P₁ and P₂ are the absolute inlet and return pressures. The steam is taken to be saturated, and Cv = 22.1 × (diameter in inches)². Every trap is taken to be a drip trap.
+P₁ and P₂ are the absolute inlet and return pressures. The steam is taken to be saturated, and Cv = 22.1 × (diameter in inches)². The flows are given for a drip trap.
 
-- **Live steam** is 1.4 × Cv × √(P₁² − P₂²) lb/h, in psi, with P₂ no lower than P₁ ÷ 2, where the flow chokes. That's the Masoneilan formula with the factor that UNFCCC methodology AM0017 gives drip and tracer traps, whose condensate takes up a third of the orifice. Its factor for process traps is 0.9, which this package doesn't offer.
+- **Live steam** is 1.4 × Cv × √(P₁² − P₂²) lb/h, in psi, with P₂ no lower than P₁ ÷ 2, where the flow chokes. That's the Masoneilan formula with the factor that UNFCCC methodology AM0017 gives drip and tracer traps, whose condensate takes up a third of the orifice.
 - **Condensate** is a third of 27.3 × Cv × √(900 × drop) kg/h, in bar, by IEC 60534-2-1. The drop is P₁ − P₂, or the drop at which boiling water chokes if that's less. The density is fixed at 900 kg/m³, which overstates the flow by 9% at 60 bar, and by about 35% at 200 bar.
 - **Flash steam** is the condensate × (its heat at P₁ − its heat at P₂) ÷ the latent heat at P₂, from the IAPWS saturation equations. All of it counts as lost and is priced, though a healthy trap makes flash steam too, so it's reported apart from live steam.
+- **A process trap's** condensate takes up four sevenths of the orifice. So its factor is 0.9, and it loses 9/14 of a drip trap's live steam, and 12/7 of its flash steam.
 - **A year's loss** is those rates × the hours × 1 for a trap that's blowing through, 0.25 for a leaking one and 0 for a plugged one.
 - **Energy** is the live and flash steam × `steam_kj_per_kg`. **Cost** is the energy ÷ the boiler's efficiency × the fuel's price, and leaves out water and its treatment.
 

@@ -9,9 +9,12 @@ import ./steam
 const kg_per_pound = 0.453_592_37
 const root_of_bar = pascals_per_bar.sqrt()
 
-// A trap is taken to be sized at three times its load, so condensate takes up a third of the
-// orifice and live steam the rest.
-const condensate_share = 1.0 / 3.0
+// Condensate takes up this share of the orifice, and live steam the rest. A drip trap is taken to
+// be sized at three times its load, and a process trap at 1.75 times.
+pub table Duty | condensate_share: F64 {
+  drip         | 1.0 / 3.0
+  process      | 4.0 / 7.0
+}
 
 // In kg/m³, for boiling water at 7 bar gauge. The flow goes by its square root, which is within 10%
 // of the true one from a vacuum up to 60 bar.
@@ -22,34 +25,44 @@ const critical_root = 4697
 
 // Returns the live steam in kg/h, by the Masoneilan formula as UNFCCC methodology AM0017 applies it
 // to traps. Its constant is for pounds an hour and psi.
-pub fn live_steam(diameter: Millimeters, inlet: Pascals, return_line: Pascals) -> F64 {
+pub fn live_steam(duty: Duty, diameter: Millimeters, inlet: Pascals, return_line: Pascals) -> F64 {
   claim 0.0 <= result <= 1e9
-  claim if return_line < inlet { result >= 1e-6 } else { result == 0.0 }
+  claim if return_line < inlet { result >= 6e-7 } else { result == 0.0 }
 
-  factor = 2.1 * (1.0 - condensate_share) * kg_per_pound / pascals_per_psi
-  factor * flow_coefficient(diameter) * F64(steam_drive(inlet, return_line))
+  live_factor(duty) * flow_coefficient(diameter) * F64(steam_drive(inlet, return_line))
+}
+
+fn live_factor(duty: Duty) -> F64 {
+  claim 5.9e-5 <= result <= 1e-4
+
+  2.1 * (1.0 - duty.condensate_share) * kg_per_pound / pascals_per_psi
 }
 
 // Returns the steam in kg/h that flashes from the condensate. The condensate's flow is by the
 // liquid formula of IEC 60534-2-1, whose constant is for kg/h and bar.
-pub fn flash_steam(diameter: Millimeters, inlet: Pascals, return_line: Pascals) -> F64 {
+pub fn flash_steam(duty: Duty, diameter: Millimeters, inlet: Pascals, return_line: Pascals) -> F64 {
   claim 0.0 <= result <= 1e9
   claim if return_line < inlet { result >= 1e-30 } else { result == 0.0 }
 
-  condensate(diameter, inlet, return_line) * steam.flash_fraction(inlet, return_line)
+  condensate(duty, diameter, inlet, return_line) * steam.flash_fraction(inlet, return_line)
 }
 
-fn condensate(diameter: Millimeters, inlet: Pascals, return_line: Pascals) -> F64 {
+fn condensate(duty: Duty, diameter: Millimeters, inlet: Pascals, return_line: Pascals) -> F64 {
   claim 0.0 <= result <= 1e9
   claim if return_line < inlet { result >= 1e-6 } else { result == 0.0 }
 
-  factor = 27.3 * condensate_share / root_of_bar
-  factor * flow_coefficient(diameter) * F64(water_drive(inlet, return_line))
+  condensate_factor(duty) * flow_coefficient(diameter) * F64(water_drive(inlet, return_line))
+}
+
+fn condensate_factor(duty: Duty) -> F64 {
+  claim 0.02 <= result <= 0.05
+
+  27.3 * duty.condensate_share / root_of_bar
 }
 
 // Returns the orifice's Cv, as AM0017 gives it.
 fn flow_coefficient(diameter: Millimeters) -> F64 {
-  claim 1e-4 <= result <= 35_000.0
+  claim 3.4e-4 <= result <= 35_000.0
 
   inches = diameter / millimeters_per_inch
   22.1 * inches * inches
@@ -60,6 +73,7 @@ fn flow_coefficient(diameter: Millimeters) -> F64 {
 fn steam_drive(inlet: Pascals, return_line: Pascals) -> Int {
   claim 0 <= result <= inlet
   claim (result > 0) == (return_line < inlet)
+  claim result == 0 or result >= 34
 
   if return_line >= inlet { return 0 }
   min(inlet * inlet - return_line * return_line, 3 * inlet * inlet / 4).isqrt()
@@ -83,6 +97,7 @@ fn choking_drop(inlet: Pascals) -> Int {
 }
 
 pub proof fn never_rises(
+  duty: Duty,
   diameter: Millimeters,
   inlet: Pascals,
   return_line: Pascals,
@@ -90,13 +105,43 @@ pub proof fn never_rises(
   higher_return: Pascals,
 ) {
   require lower_inlet <= inlet, return_line <= higher_return
-  claim live_steam(diameter, lower_inlet, higher_return) <= live_steam(diameter, inlet, return_line)
-  claim flash_steam(diameter, lower_inlet, higher_return)
-    <= flash_steam(diameter, inlet, return_line)
+  claim live_steam(duty, diameter, lower_inlet, higher_return)
+    <= live_steam(duty, diameter, inlet, return_line)
+  claim flash_steam(duty, diameter, lower_inlet, higher_return)
+    <= flash_steam(duty, diameter, inlet, return_line)
 
   drives_never_rise(inlet, return_line, lower_inlet, higher_return)
-  prove condensate(diameter, lower_inlet, higher_return) <= condensate(diameter, inlet, return_line)
+  flow_never_rises(
+    live_factor(duty) * flow_coefficient(diameter),
+    steam_drive(inlet, return_line),
+    steam_drive(lower_inlet, higher_return),
+  )
+  flow_never_rises(
+    condensate_factor(duty) * flow_coefficient(diameter),
+    water_drive(inlet, return_line),
+    water_drive(lower_inlet, higher_return),
+  )
   steam.flash_never_rises(inlet, return_line, lower_inlet, higher_return)
+  share_never_rises(
+    condensate(duty, diameter, inlet, return_line),
+    steam.flash_fraction(inlet, return_line),
+    condensate(duty, diameter, lower_inlet, higher_return),
+    steam.flash_fraction(lower_inlet, higher_return),
+  )
+}
+
+proof fn share_never_rises(whole: F64, share: F64, less_whole: F64, less_share: F64) {
+  require 0.0 <= less_whole <= whole <= 1e9, 0.0 <= less_share <= share <= 1.0
+  claim less_whole * less_share <= whole * share
+
+  // Rounding keeps the order when one side changes, so change them one at a time.
+  prove less_whole * less_share <= whole * less_share
+  prove whole * less_share <= whole * share
+}
+
+proof fn flow_never_rises(per_drive: F64, drive: Int, less_drive: Int) {
+  require 0.0 <= per_drive <= 1e4, 0 <= less_drive <= drive <= 21_800_000
+  claim per_drive * F64(less_drive) <= per_drive * F64(drive)
 }
 
 proof fn drives_never_rise(

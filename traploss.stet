@@ -13,6 +13,7 @@ pub type PressureUnit = measures.PressureUnit
 pub type LengthUnit = measures.LengthUnit
 pub type Pascals = measures.Pascals
 pub type Millimeters = measures.Millimeters
+pub type Duty = flow.Duty
 
 // Hours under pressure in a year, which may be a leap year.
 pub type Hours = F64 where 0.0 <= it <= 8784.0
@@ -89,6 +90,7 @@ pub data Trap {
   hours_per_year: Hours,
   orifice: Orifice?,  // This is none if its size is unknown.
   connection: Connection? = none,
+  duty: Duty = :drip,
 }
 
 // Gives a trap whose orifice wasn't measured the nominal size for its connection, in place of any
@@ -263,8 +265,9 @@ pub fn estimate(trap: Trap, plant: Plant) -> Estimate fails Refusal {
 
   if trap.refusal() is some(reason) { fail Refusal { tag: trap.tag, reason } }
   orifice = trap.orifice else never
-  live = flow.live_steam(orifice.diameter, trap.inlet.pascals, trap.return_line.pascals)
-  flash = flow.flash_steam(orifice.diameter, trap.inlet.pascals, trap.return_line.pascals)
+  live = flow.live_steam(trap.duty, orifice.diameter, trap.inlet.pascals, trap.return_line.pascals)
+  flash =
+    flow.flash_steam(trap.duty, orifice.diameter, trap.inlet.pascals, trap.return_line.pascals)
   Estimate {
     loss: yearly_loss(live, flash, trap.open_hours(), plant),
     is_assumed: orifice.is_assumed,
@@ -284,9 +287,9 @@ fn yearly_loss(live: F64, flash: F64, hours: F64, plant: Plant) -> Loss {
   proved require 0.0 <= live <= 1e9, 0.0 <= flash <= 1e9, 0.0 <= hours <= 8785.0
   claim is_sane(result)
   claim if hours == 0.0 { is_nothing(result) }
-  claim if live >= 1e-6 and hours >= 0.2 { result.live_kg > 0.0 and result.energy_gj > 0.0 }
+  claim if live >= 6e-7 and hours >= 0.2 { result.live_kg > 0.0 and result.energy_gj > 0.0 }
   claim if flash >= 1e-30 and hours >= 0.2 { result.flash_kg > 0.0 }
-  claim if live >= 1e-6 and hours >= 0.2 and plant.fuel_price_per_gj >= 1e-9 { result.cost > 0.0 }
+  claim if live >= 6e-7 and hours >= 0.2 and plant.fuel_price_per_gj >= 1e-9 { result.cost > 0.0 }
   claim is_priced_for(result, plant)
 
   live_kg = live * hours
@@ -387,14 +390,14 @@ pub proof fn loss_never_rises(trap: Trap, inlet: Pressure, return_line: Pressure
 
   if trap.orifice is some(orifice) {
     flow.never_rises(
-      orifice.diameter, trap.inlet.pascals, trap.return_line.pascals, inlet.pascals,
+      trap.duty, orifice.diameter, trap.inlet.pascals, trap.return_line.pascals, inlet.pascals,
       return_line.pascals,
     )
     less_flow_loses_less(
-      flow.live_steam(orifice.diameter, trap.inlet.pascals, trap.return_line.pascals),
-      flow.flash_steam(orifice.diameter, trap.inlet.pascals, trap.return_line.pascals),
-      flow.live_steam(orifice.diameter, inlet.pascals, return_line.pascals),
-      flow.flash_steam(orifice.diameter, inlet.pascals, return_line.pascals),
+      flow.live_steam(trap.duty, orifice.diameter, trap.inlet.pascals, trap.return_line.pascals),
+      flow.flash_steam(trap.duty, orifice.diameter, trap.inlet.pascals, trap.return_line.pascals),
+      flow.live_steam(trap.duty, orifice.diameter, inlet.pascals, return_line.pascals),
+      flow.flash_steam(trap.duty, orifice.diameter, inlet.pascals, return_line.pascals),
       trap.open_hours(),
       plant,
     )

@@ -44,8 +44,8 @@ test "any trap's year at any plant follows the method in README.md" (
     :plugged => 0.0
   }
 
-  live_kg = hours * flow.live_steam(orifice.diameter, inlet, return_line)
-  flash_kg = hours * flow.flash_steam(orifice.diameter, inlet, return_line)
+  live_kg = hours * flow.live_steam(trap.duty, orifice.diameter, inlet, return_line)
+  flash_kg = hours * flow.flash_steam(trap.duty, orifice.diameter, inlet, return_line)
   energy_gj = (live_kg / 1000.0 + flash_kg / 1000.0) * (plant.steam_kj_per_kg / 1000.0)
   cost = plant.fuel_price_per_gj / plant.boiler_efficiency * energy_gj
 
@@ -268,6 +268,25 @@ fn swapped(trap: Trap) -> Trap {
 fn printed(trap: Trap) -> Text {
   found = estimate(trap, gas_fired) catch refusal { return "{refusal}" }
   "{found}"
+}
+
+test "a trap is a drip trap unless it's recorded as a process trap" {
+  expect printed(dryer_trap()) == "157642 kg live, 59548 kg flash, 586.4 GJ, cost 7330.14"
+  expect printed(Trap { ..dryer_trap(), duty: :process })
+    == "101341 kg live, 102082 kg flash, 549.2 GJ, cost 6865.52"
+  expect printed(Trap { ..dryer_trap(), duty: :process, state: :plugged })
+    == "0 kg live, 0 kg flash, 0.0 GJ, cost 0.00"
+}
+
+test "any process trap loses 9/14 of a drip trap's live steam, and 12/7 of its flash steam" (
+  drawn: Trap,
+  orifice: Orifice,
+) {
+  trap = usable(drawn, orifice)
+  drip = estimate(Trap { ..trap, duty: :drip }, gas_fired).loss
+  process = estimate(Trap { ..trap, duty: :process }, gas_fired).loss
+  expect agrees(process.live_kg, drip.live_kg * 9.0 / 14.0)
+  expect agrees(process.flash_kg, drip.flash_kg * 12.0 / 7.0)
 }
 
 const too_wide = "trap D-1 has an orifice at least as wide as its connection"
