@@ -4,6 +4,8 @@ pub module
 
 must not panic
 
+part repairs
+
 import ./flow
 import ./measures { millimeters_per_inch }
 
@@ -17,6 +19,9 @@ pub type Duty = flow.Duty
 
 // Hours under pressure in a year, which may be a leap year.
 pub type Hours = F64 where 0.0 <= it <= 8784.0
+
+// A repair cost or a budget, in the fuel's currency.
+pub type Money = Int where 0 <= it <= 1_000_000_000_000
 
 // The shares are the failure factors of UNFCCC methodology AM0017.
 pub table State   | open_share: F64 {
@@ -91,6 +96,7 @@ pub data Trap {
   orifice: Orifice?,  // This is none if its size is unknown.
   connection: Connection? = none,
   duty: Duty = :drip,
+  repair_cost: Money? = none,  // Only a plan needs this.
 }
 
 // Gives a trap whose orifice wasn't measured the nominal size for its connection, in place of any
@@ -186,7 +192,15 @@ fn figure(value: F64, places: Places) -> Text {
   rounded
 }
 
-pub type Reason = unknown_orifice | return_above_inlet | orifice_too_wide | stale_guess
+// Only a plan is refused for the last two.
+pub type Reason =
+  | unknown_orifice
+  | return_above_inlet
+  | orifice_too_wide
+  | stale_guess
+  | no_repair_cost
+  | two_repair_costs
+
 pub data Refusal { tag: Text, reason: Reason }
 
 pub Refusal is Shown {
@@ -196,6 +210,8 @@ pub Refusal is Shown {
       :return_above_inlet => "trap {@tag} passes steam, but its return pressure is above its inlet"
       :orifice_too_wide => "trap {@tag} has an orifice at least as wide as its connection"
       :stale_guess => "trap {@tag} has an orifice that was assumed for another connection"
+      :no_repair_cost => "trap {@tag} has no repair cost"
+      :two_repair_costs => "trap {@tag} has two different repair costs"
     }
   }
 }
@@ -292,8 +308,10 @@ fn yearly_loss(live: F64, flash: F64, hours: F64, plant: Plant) -> Loss {
   claim if live >= 6e-7 and hours >= 0.2 and plant.fuel_price_per_gj >= 1e-9 { result.cost > 0.0 }
   claim is_priced_for(result, plant)
 
-  live_kg = live * hours
-  flash_kg = flash * hours
+  priced(live * hours, flash * hours, plant)
+}
+
+fn priced(live_kg: F64, flash_kg: F64, plant: Plant) -> Loss {
   energy_gj = (live_kg + flash_kg) * plant.steam_kj_per_kg / 1e6
   cost = energy_gj / plant.boiler_efficiency * plant.fuel_price_per_gj
   Loss { live_kg, flash_kg, energy_gj, cost }

@@ -1,0 +1,48 @@
+// Plans which traps to repair, and says what that saves.
+
+part of traploss
+
+// All the records of one trap, which is repaired and paid for once.
+pub type Repair {
+  pub readonly tag: Text,
+  pub readonly area: Text,
+  pub readonly first_record: Size,  // Its position in the survey.
+  pub readonly cost: Money,
+  pub readonly saving: Estimate,  // Its flag is the repair's.
+}
+
+pub type Plan { pub readonly repairs: List<Repair> }
+
+// Returns every trap's repair. It's refused as the survey would be, and otherwise at the first
+// record whose repair cost is missing, or isn't the one that its trap already has.
+pub fn plan(traps: [Trap], plant: Plant) -> Plan fails Refusal {
+  savings = survey(traps, plant).traps.map(loss => loss.live_steam_alone(plant))
+  Plan { repairs: gather_repairs(traps, savings).values() }
+}
+
+// A repaired trap still makes flash steam, so this is all that a repair saves.
+fn Estimate.live_steam_alone(self, plant: Plant) -> Estimate {
+  Estimate { loss: priced(@loss.live_kg, 0.0, plant), is_assumed: @is_assumed }
+}
+
+// Makes one repair for each tag and area, from the records and what each of them would save.
+fn gather_repairs(traps: [Trap], savings: [Estimate]) -> Map<(Text, Text), Repair> fails Refusal {
+  proved require savings.size == traps.size
+
+  var repairs = Map<(Text, Text), Repair>()
+  for at, trap in traps {
+    cost = trap.repair_cost else fail Refusal { tag: trap.tag, reason: :no_repair_cost }
+    edit repair = repairs.get_or_insert((trap.tag, trap.area), Repair {
+      tag: trap.tag,
+      area: trap.area,
+      first_record: at,
+      cost,
+      saving: Estimate.zero(),
+    })
+
+    if repair.cost != cost { fail Refusal { tag: trap.tag, reason: :two_repair_costs } }
+    repair.saving = repair.saving.plus(savings[at])
+  }
+
+  repairs
+}

@@ -1,0 +1,73 @@
+// README.md's D-1, under any tag.
+fn costed(tag: Str, repair_cost: Money = 400) -> Trap { Trap { ..dryer_trap(), tag, repair_cost } }
+
+fn repair_of(trap: Trap) -> Repair { plan([trap], gas_fired).repairs[0] }
+
+fn tags(repairs: [Repair]) -> Text { repairs.map(repair => repair.tag).join(" ") }
+
+fn cost_of(saving: Estimate) -> Text { saving.loss.cost.to_fixed(2) }
+
+test "a repair saves a trap's live steam, and none of its flash steam" {
+  trap = costed("D-1")
+  expect cost_of(estimate(trap, gas_fired)) == "7330.14"
+  expect "{repair_of(trap).saving}" == "157642 kg live, 0 kg flash, 425.6 GJ, cost 5320.41"
+  expect cost_of(repair_of(Trap { ..trap, duty: :process }).saving) == "3420.26"
+  expect repair_of(Trap { ..trap, state: :plugged }).saving.loss == no_loss
+}
+
+// D-1's year, as two records.
+fn winter() -> Trap { Trap { ..costed("D-1"), hours_per_year: 5000.0 } }
+
+fn summer() -> Trap {
+  Trap { ..costed("D-1"), state: :leaking, hours_per_year: 3000.0 }
+}
+
+test "records with the same tag and area are one repair" {
+  expect plan([winter(), summer()], gas_fired).repairs is [repair]
+    and repair.cost == 400
+    and cost_of(repair.saving) == "3824.04"
+}
+
+test "records are two repairs unless both their tags and their areas match exactly" {
+  (tag, area) = each(("D-1", "Yard"), ("D-2", "Dryers"), ("d-1", "Dryers"), ("D-1D", "ryers"))
+  other = Trap { ..summer(), tag, area, repair_cost: 450 }
+  expect plan([winter(), other], gas_fired).repairs.map(repair => repair.cost) == [400, 450]
+}
+
+test "a repair is flagged if any of its records has an assumed orifice, even a plugged one" {
+  guessed = assume_nominal_orifice(Trap { ..summer(), orifice: none, state: each(State.all) })
+  expect plan([winter(), guessed, winter()], gas_fired).repairs[0].saving.is_assumed
+  expect not repair_of(winter()).saving.is_assumed
+}
+
+fn refusal_of(traps: [Trap]) -> Text {
+  _ = plan(traps, gas_fired) catch refusal { return "{refusal}" }
+  "accepted"
+}
+
+fn uncosted(tag: Str) -> Trap { Trap { ..dryer_trap(), tag } }
+
+test "a plan gets its survey's refusal before any for a repair cost" {
+  expect refusal_of([uncosted("X"), Trap { ..costed("Y"), orifice: none }])
+    == "trap Y has an orifice of unknown size"
+}
+
+test "only a plan needs repair costs" {
+  trap = Trap { ..uncosted("X"), state: each(State.all) }
+  expect refusal_of([trap]) == "trap X has no repair cost"
+  expect survey([trap], gas_fired).total == estimate(trap, gas_fired)
+  expect survey([costed("X"), costed("X", 450)], gas_fired).traps.size == 2
+}
+
+test "a plan is refused at the first record whose repair cost is missing or different" {
+  dearer = Trap { ..summer(), repair_cost: 450 }
+  expect refusal_of([winter(), dearer]) == "trap D-1 has two different repair costs"
+  expect refusal_of([winter(), dearer, uncosted("X")]) == "trap D-1 has two different repair costs"
+  expect refusal_of([winter(), uncosted("X"), dearer]) == "trap X has no repair cost"
+  expect refusal_of([winter(), uncosted("D-1")]) == "trap D-1 has no repair cost"
+}
+
+test "money is a whole number from 0 to a trillion" {
+  expect Money.of(each(0, 1_000_000_000_000)) is not none
+  expect Money.of(each(-1, 1_000_000_000_001)) is none
+}
