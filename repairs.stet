@@ -11,6 +11,29 @@ pub type Repair {
   pub readonly saving: Estimate,  // Its flag is the repair's.
 }
 
+// Anything that would take longer than this never pays back.
+pub type Months = F64 where 0.0 <= it <= 1200.0
+
+// Returns none if the repair never pays back.
+pub fn Repair.payback_months(self) -> Months? { payback(@cost, @saving) }
+
+fn payback(spend: i128, saving: Estimate) -> Months? {
+  if saving.loss.cost == 0.0 { return none }
+  Months.of(12.0 * F64(spend) / saving.loss.cost)
+}
+
+pub Repair is Shown {
+  fn text(self) -> Text {
+    flag = if @saving.is_assumed { " (orifice assumed)" } else { "" }
+    pays_back = match @payback_months() {
+      some(months) => "pays back in {figure(months, 1)} months"
+      none => "never pays back"
+    }
+
+    "{@tag}: repair {@cost}, saves {figure(@saving.loss.cost, 2)} a year, {pays_back}{flag}"
+  }
+}
+
 pub type Plan { pub readonly repairs: List<Repair> }
 
 // Returns every trap's repair. It's refused as the survey would be, and otherwise at the first

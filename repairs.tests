@@ -15,6 +15,50 @@ test "a repair saves a trap's live steam, and none of its flash steam" {
   expect repair_of(Trap { ..trap, state: :plugged }).saving.loss == no_loss
 }
 
+test "a repair prints its cost, its saving and its payback" {
+  trap = costed("D-1")
+  expect "{repair_of(trap)}" == "D-1: repair 400, saves 5320.41 a year, pays back in 0.9 months"
+  expect "{repair_of(Trap { ..trap, duty: :process })}"
+    == "D-1: repair 400, saves 3420.26 a year, pays back in 1.4 months"
+  expect "{repair_of(Trap { ..trap, state: :plugged })}"
+    == "D-1: repair 400, saves 0.00 a year, never pays back"
+  expect "{repair_of(Trap { ..costed("N"), hours_per_year: 1.0 })}"
+    == "N: repair 400, saves 0.67 a year, never pays back"
+}
+
+fn guessed_in_tank_farm() -> Trap {
+  trap = Trap { ..costed("G", 2000), area: "Tank farm", orifice: none, connection: :dn20 }
+  assume_nominal_orifice(trap)
+}
+
+test "a printed repair shows its flag, whether or not it pays back" {
+  expect "{repair_of(guessed_in_tank_farm())}"
+    == "G: repair 2000, saves 14778.90 a year, pays back in 1.6 months (orifice assumed)"
+  expect "{repair_of(Trap { ..guessed_in_tank_farm(), state: :plugged })}"
+    == "G: repair 2000, saves 0.00 a year, never pays back (orifice assumed)"
+}
+
+test "a small saving or payback doesn't print as zero" {
+  expect "{repair_of(costed("A", 1))}".ends_with("pays back in <0.1 months")
+  expect "{repair_of(Trap { ..costed("A", 0), hours_per_year: 0.001 })}"
+    == "A: repair 0, saves <0.01 a year, pays back in 0.0 months"
+}
+
+fn saving_of(cost: F64) -> Estimate {
+  Estimate { loss: Loss { ..no_loss, cost }, is_assumed: false }
+}
+
+test "1200 months is the longest payback" {
+  expect payback(400, saving_of(4.0)) == 1200.0
+  expect payback(400, saving_of(4.0.nextafter(0.0))) is none
+  expect payback(1_000_000_000_000, saving_of(5e-324)) is none
+}
+
+test "nothing pays back if fuel is free, not even a free repair" {
+  free_fuel = Plant { ..gas_fired, fuel_price_per_gj: 0.0 }
+  expect plan([costed("A", each(0, 400))], free_fuel).repairs[0].payback_months() is none
+}
+
 // D-1's year, as two records.
 fn winter() -> Trap { Trap { ..costed("D-1"), hours_per_year: 5000.0 } }
 
@@ -26,6 +70,7 @@ test "records with the same tag and area are one repair" {
   expect plan([winter(), summer()], gas_fired).repairs is [repair]
     and repair.cost == 400
     and cost_of(repair.saving) == "3824.04"
+    and repair.payback_months()?.to_fixed(1) == "1.3"
 }
 
 test "records are two repairs unless both their tags and their areas match exactly" {
