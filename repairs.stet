@@ -7,6 +7,7 @@ pub type Repair {
   pub readonly tag: Text,
   pub readonly area: Text,
   pub readonly first_record: Size,  // Its position in the survey.
+  pub readonly is_plugged: Bool,    // In any of its records.
   pub readonly cost: Money,
   pub readonly saving: Estimate,  // Its flag is the repair's.
 }
@@ -36,11 +37,13 @@ pub Repair is Shown {
 
 pub type Plan { pub readonly repairs: List<Repair> }
 
-// Returns every trap's repair. It's refused as the survey would be, and otherwise at the first
-// record whose repair cost is missing, or isn't the one that its trap already has.
+// Returns every trap's repair, the most pressing first. It's refused as the survey would be, and
+// otherwise at the first record whose repair cost is missing, or isn't the one that its trap
+// already has.
 pub fn plan(traps: [Trap], plant: Plant) -> Plan fails Refusal {
   savings = survey(traps, plant).traps.map(loss => loss.live_steam_alone(plant))
-  Plan { repairs: gather_repairs(traps, savings).values() }
+  repairs = gather_repairs(traps, savings).values().sorted_by(repair => repair.rank())
+  Plan { repairs }
 }
 
 // A repaired trap still makes flash steam, so this is all that a repair saves.
@@ -59,13 +62,24 @@ fn gather_repairs(traps: [Trap], savings: [Estimate]) -> Map<(Text, Text), Repai
       tag: trap.tag,
       area: trap.area,
       first_record: at,
+      is_plugged: false,
       cost,
       saving: Estimate.zero(),
     })
 
     if repair.cost != cost { fail Refusal { tag: trap.tag, reason: :two_repair_costs } }
+    if trap.state is :plugged { repair.is_plugged = true }
     repair.saving = repair.saving.plus(savings[at])
   }
 
   repairs
+}
+
+// A plan is in the order of these. Plugged traps lead, since they flood equipment whatever they
+// save. Next come those that pay back, by the shortest payback and then the larger saving. Survey
+// order settles the rest.
+fn Repair.rank(self) -> (Int, F64, F64, Size) {
+  if @is_plugged { return (1, 0.0, 0.0, @first_record) }
+  months = @payback_months() else return (3, 0.0, 0.0, @first_record)
+  (2, months, -@saving.loss.cost, @first_record)
 }

@@ -116,3 +116,47 @@ test "money is a whole number from 0 to a trillion" {
   expect Money.of(each(0, 1_000_000_000_000)) is not none
   expect Money.of(each(-1, 1_000_000_000_001)) is none
 }
+
+fn mixed_survey() -> List<Trap> {
+  [
+    Trap { ..costed("N"), hours_per_year: 1.0 },
+    Trap { ..costed("A"), duty: :process },
+    Trap { ..costed("B", 150), state: :leaking },
+    costed("C"),
+    Trap { ..costed("P", 300), state: :plugged },
+  ]
+}
+
+test "plugged traps come first, then the shortest unrounded paybacks, and then the rest" {
+  repairs = plan(mixed_survey(), gas_fired).repairs
+  expect tags(repairs) == "P C B A N"
+  expect repairs[2..4].all(repair => "{repair}".ends_with("pays back in 1.4 months"))
+}
+
+test "equal paybacks go by the larger saving, and then by survey order" {
+  leaking = Trap { ..costed("L", 100), state: :leaking }
+  repairs = plan([leaking, costed("C"), costed("E")], gas_fired).repairs
+  expect tags(repairs) == "C E L"
+  expect repairs.all(repair => repair.payback_months() == repairs[0].payback_months())
+}
+
+test "a trap that's plugged in any season comes first, and still saves its other seasons" {
+  plugged = Trap { ..summer(), state: :plugged }
+  seasons: List<Trap> = each([winter(), plugged], [plugged, winter()])
+  repairs = plan([costed("C")] + seasons, gas_fired).repairs
+  expect tags(repairs) == "D-1 C" and cost_of(repairs[0].saving) == "3325.25"
+}
+
+test "plugged traps, and those that never pay back, keep the order of their first records" {
+  traps = [
+    Trap { ..costed("Z"), hours_per_year: 1.0 },
+    Trap { ..costed("Q"), hours_per_year: 0.0 },
+    Trap { ..costed("Y"), hours_per_year: 2.0 },
+    Trap { ..costed("P"), state: :plugged },
+    costed("P"),
+    Trap { ..costed("Q"), state: :plugged },
+    Trap { ..costed("Z"), hours_per_year: 0.0 },
+  ]
+
+  expect tags(plan(traps, gas_fired).repairs) == "Q P Z Y"
+}
