@@ -10,6 +10,7 @@ pub type Repair {
   pub readonly is_plugged: Bool,    // In any of its records.
   pub readonly cost: Money,
   pub readonly saving: Estimate,  // Its flag is the repair's.
+  pub readonly is_chosen: Bool,   // It's deferred otherwise.
 }
 
 // Anything that would take longer than this never pays back.
@@ -37,12 +38,13 @@ pub Repair is Shown {
 
 pub type Plan { pub readonly repairs: List<Repair> }
 
-// Returns every trap's repair, the most pressing first. It's refused as the survey would be, and
-// otherwise at the first record whose repair cost is missing, or isn't the one that its trap
-// already has.
-pub fn plan(traps: [Trap], plant: Plant) -> Plan fails Refusal {
+// Returns every trap's repair, the most pressing first, and chooses those that the budget covers.
+// It's refused as the survey would be, and otherwise at the first record whose repair cost is
+// missing, or isn't the one that its trap already has.
+pub fn plan(traps: [Trap], plant: Plant, budget: Money? = none) -> Plan fails Refusal {
   savings = survey(traps, plant).traps.map(loss => loss.live_steam_alone(plant))
-  repairs = gather_repairs(traps, savings).values().sorted_by(repair => repair.rank())
+  var repairs = gather_repairs(traps, savings).values().sorted_by(repair => repair.rank())
+  choose(edit repairs, budget)
   Plan { repairs }
 }
 
@@ -65,6 +67,7 @@ fn gather_repairs(traps: [Trap], savings: [Estimate]) -> Map<(Text, Text), Repai
       is_plugged: false,
       cost,
       saving: Estimate.zero(),
+      is_chosen: false,
     })
 
     if repair.cost != cost { fail Refusal { tag: trap.tag, reason: :two_repair_costs } }
@@ -82,4 +85,15 @@ fn Repair.rank(self) -> (Int, F64, F64, Size) {
   if @is_plugged { return (1, 0.0, 0.0, @first_record) }
   months = @payback_months() else return (3, 0.0, 0.0, @first_record)
   (2, months, -@saving.loss.cost, @first_record)
+}
+
+// Going down the list, chooses each repair that's worth making and fits what's left of the budget.
+fn choose(edit repairs: [Repair], budget: Money?) {
+  var left = budget
+  for edit repair in repairs {
+    is_worthwhile = repair.is_plugged or repair.payback_months() is not none
+    repair.is_chosen =
+      is_worthwhile and (left is none or left is some(money) and repair.cost <= money)
+    if repair.is_chosen and left is some(money) { left = money - repair.cost }
+  }
 }

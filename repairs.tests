@@ -160,3 +160,33 @@ test "plugged traps, and those that never pay back, keep the order of their firs
 
   expect tags(plan(traps, gas_fired).repairs) == "Q P Z Y"
 }
+
+fn chosen(planned: Plan) -> Text { tags(planned.repairs.filter(repair => repair.is_chosen)) }
+
+test "with no budget, every repair is chosen but those that never pay back" {
+  expect chosen(plan(mixed_survey(), gas_fired)) == "P C B A"
+}
+
+test "a repair that costs more than what's left is deferred, and the plan goes on" {
+  (budget, expected) = each(
+    (0, ""),
+    (299, "B"),
+    (500, "P B"),
+    (699, "P B"),
+    (700, "P C"),
+    (1_000_000_000_000, "P C B A"),
+  )
+
+  planned = plan(mixed_survey(), gas_fired, budget)
+  expect chosen(planned) == expected and tags(planned.repairs) == "P C B A N"
+}
+
+test "a budget of nothing covers a free repair, unless it never pays back" {
+  traps = [
+    Trap { ..costed("N", 0), hours_per_year: 0.0 },
+    costed("F", 0),
+    Trap { ..costed("P", 0), state: :plugged },
+  ]
+
+  expect chosen(plan(traps, gas_fired, 0)) == "P F"
+}
