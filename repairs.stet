@@ -36,16 +36,55 @@ pub Repair is Shown {
   }
 }
 
-pub type Plan { pub readonly repairs: List<Repair> }
+// What an area's repairs come to, or a whole plan's. The spend and the saving are the chosen ones'.
+pub type Totals {
+  pub readonly spend: i128,  // With no budget, ten million repairs could overflow an Int.
+  pub readonly saving: Estimate,
+  pub readonly deferred_saving: Estimate,
+}
+
+// Returns the chosen repairs' joint payback, or none if they never pay back.
+pub fn Totals.payback_months(self) -> Months? { payback(@spend, @saving) }
+
+fn Totals.zero() -> Totals {
+  Totals { spend: 0, saving: Estimate.zero(), deferred_saving: Estimate.zero() }
+}
+
+fn Totals.plus(self, repair: Repair) -> Totals {
+  if repair.is_chosen {
+    Totals { ..self, spend: @spend + repair.cost, saving: @saving.plus(repair.saving) }
+  } else {
+    Totals { ..self, deferred_saving: @deferred_saving.plus(repair.saving) }
+  }
+}
+
+pub type Plan {
+  pub readonly repairs: List<Repair>,
+  pub readonly areas: Map<Text, Totals>,  // In the order that they first appear in the survey.
+  pub readonly total: Totals,
+
+  // A deferred trap's assumed orifice sets this too, since a guess can change what's chosen.
+  pub readonly is_assumed: Bool,
+}
 
 // Returns every trap's repair, the most pressing first, and chooses those that the budget covers.
 // It's refused as the survey would be, and otherwise at the first record whose repair cost is
 // missing, or isn't the one that its trap already has.
 pub fn plan(traps: [Trap], plant: Plant, budget: Money? = none) -> Plan fails Refusal {
-  savings = survey(traps, plant).traps.map(loss => loss.live_steam_alone(plant))
+  surveyed = survey(traps, plant)
+  savings = surveyed.traps.map(loss => loss.live_steam_alone(plant))
   var repairs = gather_repairs(traps, savings).values().sorted_by(repair => repair.rank())
   choose(edit repairs, budget)
-  Plan { repairs }
+
+  var areas = Map<Text, Totals>(), total = Totals.zero()
+  for name, _ in surveyed.areas { areas[name] = Totals.zero() }
+  for repair in repairs {
+    edit area = areas.get_or_insert(repair.area, Totals.zero())
+    area = area.plus(repair)
+    total = total.plus(repair)
+  }
+
+  Plan { repairs, areas, total, is_assumed: surveyed.total.is_assumed }
 }
 
 // A repaired trap still makes flash steam, so this is all that a repair saves.

@@ -190,3 +190,59 @@ test "a budget of nothing covers a free repair, unless it never pays back" {
 
   expect chosen(plan(traps, gas_fired, 0)) == "P F"
 }
+
+fn summary(totals: Totals) -> Text {
+  months = totals.payback_months()?.to_fixed(1) else "never"
+  savings = "saving {cost_of(totals.saving)}, deferred {cost_of(totals.deferred_saving)}"
+  "spend {totals.spend}, {savings}, payback {months}"
+}
+
+test "a plan totals what it spends, saves and defers" {
+  traps = mixed_survey()
+  expect summary(plan(traps, gas_fired).total)
+    == "spend 1250, saving 10070.77, deferred 0.67, payback 1.5"
+  expect summary(plan(traps, gas_fired, 500).total)
+    == "spend 450, saving 1330.10, deferred 8741.33, payback 4.1"
+  expect summary(plan(traps, gas_fired, 700).total)
+    == "spend 700, saving 5320.41, deferred 4751.03, payback 1.6"
+  expect summary(plan(traps, gas_fired, 0).total)
+    == "spend 0, saving 0.00, deferred 10071.43, payback never"
+}
+
+test "a trap is paid for once, however many seasons it's recorded for" {
+  expect summary(plan([winter(), summer()], gas_fired).total)
+    == "spend 400, saving 3824.04, deferred 0.00, payback 1.3"
+
+  apart = plan([winter(), Trap { ..summer(), area: "Yard" }], gas_fired)
+  expect apart.repairs.size == 2 and apart.total.spend == 800
+  expect apart.areas.values().map(area => area.spend) == [400, 400]
+}
+
+test "a deferred guess flags the deferred savings that include it, and the plan" {
+  planned = plan([guessed_in_tank_farm(), costed("C")], gas_fired, 400)
+  expect tags(planned.repairs) == "C G" and chosen(planned) == "C"
+  expect planned.areas.keys() == ["Tank farm", "Dryers"]
+  expect summary(planned.total) == "spend 400, saving 5320.41, deferred 14778.90, payback 0.9"
+  expect flags(planned.total) == (false, true)
+  expect flags(planned.areas["Tank farm"]) == (false, true)
+  expect flags(planned.areas["Dryers"]) == (false, false)
+  expect planned.is_assumed
+}
+
+test "a chosen guess flags the chosen savings that include it, and the plan" {
+  planned = plan([guessed_in_tank_farm(), costed("C")], gas_fired)
+  expect flags(planned.total) == (true, false)
+  expect flags(planned.areas["Tank farm"]) == (true, false)
+  expect flags(planned.areas["Dryers"]) == (false, false)
+  expect planned.is_assumed
+}
+
+fn flags(totals: Totals) -> (Bool, Bool) {
+  (totals.saving.is_assumed, totals.deferred_saving.is_assumed)
+}
+
+test "a plan of no traps has no repairs and no areas, spends nothing and isn't flagged" {
+  planned = plan([], gas_fired)
+  expect planned.repairs.is_empty() and planned.areas.is_empty()
+  expect planned.total.spend == 0 and not planned.is_assumed
+}
