@@ -246,3 +246,109 @@ test "a plan of no traps has no repairs and no areas, spends nothing and isn't f
   expect planned.repairs.is_empty() and planned.areas.is_empty()
   expect planned.total.spend == 0 and not planned.is_assumed
 }
+
+// Few tags, areas, hours and costs, so that drawn records often share a trap, tie or fill a budget.
+type Tag = a | b | c | d
+type Hundreds = Int where 0 <= it <= 12
+type Season = Int where 0 <= it <= 4
+data Record { tag: Tag, area: Area, state: State, duty: Duty, season: Season, is_guessed: Bool }
+
+fn Record.trap(self, costs: [Hundreds; 4]) -> Trap {
+  trap = Trap {
+    ..costed(@tag.name, 100 * costs[(Int(@tag) + Int(@area)) % 4]),
+    area: @area.name,
+    state: @state,
+    duty: @duty,
+    hours_per_year: [0.0, 1.0, 2000.0, 4000.0, 8000.0][@season],
+  }
+
+  if @is_guessed { assume_nominal_orifice(Trap { ..trap, orifice: none }) } else { trap }
+}
+
+test "any plan matches one that's worked by hand" (
+  records: List<Record>,
+  costs: [Hundreds; 4],
+  hundreds: Hundreds?,
+) {
+  traps = records.map(record => record.trap(costs))
+  budget: Money? = if hundreds is some(count) { 100 * count } else { none }
+  planned = plan(traps, gas_fired, budget)
+
+  expected = plain_plan(traps, budget)
+  expect planned.repairs == expected
+  expect planned.total == plain_totals(expected)
+  expect planned.is_assumed == records.any(record => record.is_guessed)
+
+  var names = List<Text>()
+  for trap in traps { names.push_unique(trap.area) }
+  expect planned.areas.keys() == names
+  for name, area in planned.areas {
+    expect area == plain_totals(expected.filter(repair => repair.area == name))
+  }
+}
+
+// The plan as an auditor would make it, a group at a time.
+fn plain_plan(traps: [Trap], budget: Money?) -> List<Repair> {
+  repairs = plain_repairs(traps)
+  open = repairs.filter(repair => not repair.is_plugged)
+  paying = open
+    .filter(repair => plain_payback(repair) <= 1200.0)
+    .sorted_by(repair => -repair.saving.loss.cost)
+    .sorted_by(plain_payback)
+
+  var planned = List<Repair>(), spent = 0
+  for repair in repairs.filter(repair => repair.is_plugged) + paying {
+    is_chosen = spent + repair.cost <= (budget else Int.max_value())
+    if is_chosen { spent += repair.cost }
+    planned.push(Repair { ..repair, is_chosen })
+  }
+
+  planned + open.filter(repair => plain_payback(repair) > 1200.0)
+}
+
+fn plain_payback(repair: Repair) -> F64 {
+  saved = repair.saving.loss.cost
+  if saved > 0.0 { 12.0 * F64(repair.cost) / saved } else { F64.infinity() }
+}
+
+fn plain_repairs(traps: [Trap]) -> List<Repair> {
+  var repairs = List<Repair>()
+  for at, trap in traps {
+    if repairs.any(repair => repair.tag == trap.tag and repair.area == trap.area) { continue }
+    records = traps.filter(other => other.tag == trap.tag and other.area == trap.area)
+    repairs.push(Repair {
+      tag: trap.tag,
+      area: trap.area,
+      first_record: at,
+      is_plugged: records.any(record => record.state is :plugged),
+      cost: trap.repair_cost else panic("every drawn record has a cost"),
+      saving: plain_sum(records.map(plain_saving)),
+      is_chosen: false,
+    })
+  }
+
+  repairs
+}
+
+fn plain_saving(trap: Trap) -> Estimate {
+  live_kg = estimate(trap, gas_fired).loss.live_kg
+  energy_gj = live_kg * 2700.0 / 1e6
+  loss = Loss { live_kg, flash_kg: 0.0, energy_gj, cost: energy_gj / 0.8 * 10.0 }
+  Estimate { loss, is_assumed: trap.orifice?.is_assumed == true }
+}
+
+fn plain_totals(repairs: [Repair]) -> Totals {
+  made = repairs.filter(repair => repair.is_chosen)
+  deferred = repairs.filter(repair => not repair.is_chosen)
+  Totals {
+    spend: made.sum(repair => Int(repair.cost)),
+    saving: plain_sum(made.map(repair => repair.saving)),
+    deferred_saving: plain_sum(deferred.map(repair => repair.saving)),
+  }
+}
+
+fn plain_sum(savings: [Estimate]) -> Estimate {
+  var loss = no_loss
+  for saving in savings { loss = loss + saving.loss }
+  Estimate { loss, is_assumed: savings.any(saving => saving.is_assumed) }
+}
