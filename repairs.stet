@@ -42,6 +42,7 @@ pub type Totals {
   pub readonly saving: Estimate,
   pub readonly deferred_saving: Estimate,
 }
+  claim @spend >= 0
 
 // Returns the chosen repairs' joint payback, or none if they never pay back.
 pub fn Totals.payback_months(self) -> Months? { payback(@spend, @saving) }
@@ -51,6 +52,8 @@ fn Totals.zero() -> Totals {
 }
 
 fn Totals.plus(self, repair: Repair) -> Totals {
+  proved require @spend <= 1 << 100
+
   if repair.is_chosen {
     Totals { ..self, spend: @spend + repair.cost, saving: @saving.plus(repair.saving) }
   } else {
@@ -76,19 +79,14 @@ pub fn plan(traps: [Trap], plant: Plant, budget: Money? = none) -> Plan fails Re
   var repairs = gather_repairs(traps, savings).values().sorted_by(repair => repair.rank())
   choose(edit repairs, budget)
 
-  var areas = Map<Text, Totals>(), total = Totals.zero()
-  for name, _ in surveyed.areas { areas[name] = Totals.zero() }
-  for repair in repairs {
-    edit area = areas.get_or_insert(repair.area, Totals.zero())
-    area = area.plus(repair)
-    total = total.plus(repair)
-  }
-
+  (areas, total) = total_up(repairs, surveyed.areas.keys())
   Plan { repairs, areas, total, is_assumed: surveyed.total.is_assumed }
 }
 
 // A repaired trap still makes flash steam, so this is all that a repair saves.
 fn Estimate.live_steam_alone(self, plant: Plant) -> Estimate {
+  proved require is_sane(@loss)
+
   Estimate { loss: priced(@loss.live_kg, 0.0, plant), is_assumed: @is_assumed }
 }
 
@@ -135,4 +133,20 @@ fn choose(edit repairs: [Repair], budget: Money?) {
       is_worthwhile and (left is none or left is some(money) and repair.cost <= money)
     if repair.is_chosen and left is some(money) { left = money - repair.cost }
   }
+}
+
+// Returns the totals of each of these areas, in their order, and of all the repairs.
+fn total_up(repairs: [Repair], names: [Text]) -> (Map<Text, Totals>, Totals) {
+  var areas = Map<Text, Totals>(), total = Totals.zero()
+  for name in names { areas[name] = Totals.zero() }
+  for at, repair in repairs {
+    invariant total.spend <= at * 1_000_000_000_000
+    invariant every _, area in areas { area.spend <= total.spend }
+
+    edit area = areas.get_or_insert(repair.area, Totals.zero())
+    area = area.plus(repair)
+    total = total.plus(repair)
+  }
+
+  (areas, total)
 }
