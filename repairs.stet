@@ -20,12 +20,20 @@ pub type Months = F64 where 0.0 <= it <= 1200.0
 pub fn Repair.payback_months(self) -> Months? { payback(@cost, @saving) }
 
 fn payback(spend: i128, saving: Estimate) -> Months? {
+  claim if saving.loss.cost > 0.0 and 0.0 <= 12.0 * F64(spend) / saving.loss.cost <= 1200.0 {
+    result is some(months) and months == 12.0 * F64(spend) / saving.loss.cost
+  } else {
+    result is none
+  }
+
   if saving.loss.cost == 0.0 { return none }
   Months.of(12.0 * F64(spend) / saving.loss.cost)
 }
 
 pub Repair is Shown {
   fn text(self) -> Text {
+    claim if @saving.is_assumed { result.ends_with(" (orifice assumed)") }
+
     flag = if @saving.is_assumed { " (orifice assumed)" } else { "" }
     pays_back = match @payback_months() {
       some(months) => "pays back in {figure(months, 1)} months"
@@ -74,9 +82,45 @@ pub type Plan {
 // It's refused as the survey would be, and otherwise at the first record whose repair cost is
 // missing, or isn't the one that its trap already has.
 pub fn plan(traps: [Trap], plant: Plant, budget: Money? = none) -> Plan fails Refusal {
+  claim if survey(traps, plant) fails Refusal(first) { fails Refusal(refusal) and refusal == first }
+
+  claim if survey(traps, plant) returns _ { succeeds == has_costs_before(traps.size, traps) }
+  claim if survey(traps, plant) returns _ and fails Refusal(refusal) {
+    is_first_cost_refusal(refusal, traps)
+  }
+
+  // Every record counts in exactly one repair.
+  claim if succeeds {
+    every trap in traps {
+      result.repairs.any(repair => is_record_of(trap, repair.tag, repair.area))
+    }
+  }
+
+  claim if succeeds {
+    result.repairs.all_distinct(repair => (repair.tag, repair.area))
+  }
+
+  claim if succeeds {
+    every repair in result.repairs { describes_its_records(repair, traps) }
+  }
+
+  // A repair saves all of its records' live steam, and never more of anything than they lose.
+  claim if succeeds and survey(traps, plant) returns found {
+    every repair in result.repairs {
+      is_live_part(repair.saving, sum_for(repair.tag, repair.area, traps, found.traps))
+    }
+  }
+
   surveyed = survey(traps, plant)
   savings = surveyed.traps.map(loss => loss.live_steam_alone(plant))
-  var repairs = gather_repairs(traps, savings).values().sorted_by(repair => repair.rank())
+  gathered = gather_repairs(traps, savings).values()
+  prove every repair in gathered {
+    is_live_part(repair.saving, sum_for(repair.tag, repair.area, traps, surveyed.traps))
+  } by {
+    sum_of_live_parts(repair.tag, repair.area, traps, savings, surveyed.traps)
+  }
+
+  var repairs = gathered.sorted_by(repair => repair.rank())
   choose(edit repairs, budget)
 
   (areas, total) = total_up(repairs, surveyed.areas.keys())
@@ -85,17 +129,37 @@ pub fn plan(traps: [Trap], plant: Plant, budget: Money? = none) -> Plan fails Re
 
 // A repaired trap still makes flash steam, so this is all that a repair saves.
 fn Estimate.live_steam_alone(self, plant: Plant) -> Estimate {
-  proved require is_sane(@loss)
+  proved require is_sane(@loss), is_priced_for(@loss, plant)
+  claim is_live_part(result, self) and is_priced_for(result.loss, plant)
 
+  proof less_steam_costs_less(@loss.live_kg, @loss.flash_kg, @loss.live_kg, 0.0, plant)
   Estimate { loss: priced(@loss.live_kg, 0.0, plant), is_assumed: @is_assumed }
 }
 
 // Makes one repair for each tag and area, from the records and what each of them would save.
 fn gather_repairs(traps: [Trap], savings: [Estimate]) -> Map<(Text, Text), Repair> fails Refusal {
   proved require savings.size == traps.size
+  claim succeeds == has_costs_before(traps.size, traps)
+  claim if fails Refusal(refusal) { is_first_cost_refusal(refusal, traps) }
+  claim if succeeds { is_gathered_from(result, traps, savings) }
 
   var repairs = Map<(Text, Text), Repair>()
   for at, trap in traps {
+    invariant has_costs_before(at, traps)
+    invariant every i in 0..at { repairs.has((traps[i].tag, traps[i].area)) }
+    invariant every key, repair in repairs {
+      key == (repair.tag, repair.area) and describes_its_records(repair, traps[..at])
+    }
+
+    invariant every tag: Text {
+      every area: Text {
+        identical(
+          repairs.get((tag, area))?.saving else Estimate.zero(),
+          sum_for(tag, area, traps, savings[..at]),
+        )
+      }
+    }
+
     cost = trap.repair_cost else fail Refusal { tag: trap.tag, reason: :no_repair_cost }
     edit repair = repairs.get_or_insert((trap.tag, trap.area), Repair {
       tag: trap.tag,
@@ -126,6 +190,8 @@ fn Repair.rank(self) -> (Int, F64, F64, Size) {
 
 // Going down the list, chooses each repair that's worth making and fits what's left of the budget.
 fn choose(edit repairs: [Repair], budget: Money?) {
+  claim every i, repair in repairs { is_same_repair(repair, (old repairs)[i]) }
+
   var left = budget
   for edit repair in repairs {
     is_worthwhile = repair.is_plugged or repair.payback_months() is not none
@@ -149,4 +215,104 @@ fn total_up(repairs: [Repair], names: [Text]) -> (Map<Text, Totals>, Totals) {
   }
 
   (areas, total)
+}
+
+proof fn sum_of_live_parts(
+  tag: Text,
+  area: Text,
+  traps: [Trap],
+  savings: [Estimate],
+  losses: [Estimate],
+) {
+  require savings.size == losses.size
+  require every i in 0..losses.size { is_live_part(savings[i], losses[i]) }
+  claim is_live_part(sum_for(tag, area, traps, savings), sum_for(tag, area, traps, losses))
+
+  if losses.size > 0 {
+    last = losses.size - 1
+    sum_of_live_parts(tag, area, traps, savings[..last], losses[..last])
+    plus_never_rises(
+      sum_for(tag, area, traps, losses[..last]),
+      losses[last],
+      sum_for(tag, area, traps, savings[..last]),
+      savings[last],
+    )
+  }
+}
+
+// The claims above are written in these terms.
+
+spec fn is_record_of(trap: Trap, tag: Text, area: Text) -> Bool {
+  trap.tag == tag and trap.area == area
+}
+
+// Says what's wrong with this record's repair cost, given the records before it.
+spec fn cost_fault(trap: Trap, earlier: [Trap]) -> Reason? {
+  if trap.repair_cost is none { return :no_repair_cost }
+  differs = any other in earlier {
+    is_record_of(other, trap.tag, trap.area) and other.repair_cost != trap.repair_cost
+  }
+
+  if differs { :two_repair_costs } else { none }
+}
+
+spec fn has_costs_before(end: Int, traps: [Trap]) -> Bool {
+  every at, trap in traps {
+    if at < end { cost_fault(trap, traps[..at]) is none }
+  }
+}
+
+spec fn is_first_cost_refusal(refusal: Refusal, traps: [Trap]) -> Bool {
+  any at, trap in traps {
+    has_costs_before(at, traps)
+      and refusal.tag == trap.tag
+      and cost_fault(trap, traps[..at]) == refusal.reason
+  }
+}
+
+// The repair has the place, the cost and the state that its records give it.
+spec fn describes_its_records(repair: Repair, traps: [Trap]) -> Bool {
+  repair.first_record < traps.size
+    and is_record_of(traps[repair.first_record], repair.tag, repair.area)
+    and (every at, trap in traps {
+      if is_record_of(trap, repair.tag, repair.area) {
+        repair.first_record <= at and trap.repair_cost == repair.cost
+      }
+    })
+    and repair.is_plugged
+      == traps.any(trap => is_record_of(trap, repair.tag, repair.area) and trap.state is :plugged)
+}
+
+spec fn is_gathered_from(
+  repairs: Map<(Text, Text), Repair>,
+  traps: [Trap],
+  savings: [Estimate],
+) -> Bool {
+  (every trap in traps { repairs.has((trap.tag, trap.area)) }) and every key, repair in repairs {
+    key == (repair.tag, repair.area)
+      and describes_its_records(repair, traps)
+      and identical(repair.saving, sum_for(repair.tag, repair.area, traps, savings))
+  }
+}
+
+spec fn is_same_repair(repair: Repair, other: Repair) -> Bool {
+  identical(repair, Repair { ..other, is_chosen: repair.is_chosen })
+}
+
+spec fn is_live_part(saving: Estimate, lost: Estimate) -> Bool {
+  saving.loss.live_kg == lost.loss.live_kg
+    and saving.loss.flash_kg == 0.0
+    and is_at_most(saving.loss, lost.loss)
+    and saving.is_assumed == lost.is_assumed
+}
+
+// Adds up the estimates whose record, at the same position, has this tag and area.
+spec fn sum_for(tag: Text, area: Text, traps: [Trap], estimates: [Estimate]) -> Estimate {
+  last = estimates.last() else return Estimate.zero()
+  before = sum_for(tag, area, traps, estimates[..estimates.size - 1])
+  if traps.get(estimates.size - 1) is some(trap) and is_record_of(trap, tag, area) {
+    before.plus(last)
+  } else {
+    before
+  }
 }

@@ -521,12 +521,25 @@ proof fn less_flow_loses_less(
     yearly_loss(live, flash, hours, plant),
   )
 
-  // One step for each rounding keeps the search short, which matters to an importer, who gets no
-  // saved proofs.
   product_never_rises(live, less_live, hours)
   product_never_rises(flash, less_flash, hours)
-  addition_never_rises(live * hours, flash * hours, less_live * hours, less_flash * hours)
-  (kg, less_kg) = (live * hours + flash * hours, less_live * hours + less_flash * hours)
+  less_steam_costs_less(live * hours, flash * hours, less_live * hours, less_flash * hours, plant)
+}
+
+proof fn less_steam_costs_less(
+  live: F64,
+  flash: F64,
+  less_live: F64,
+  less_flash: F64,
+  plant: Plant,
+) {
+  require 0.0 <= less_live <= live <= 1e13, 0.0 <= less_flash <= flash <= 1e13
+  claim is_at_most(priced(less_live, less_flash, plant), priced(live, flash, plant))
+
+  // One step for each rounding keeps the search short, which matters to an importer, who gets no
+  // saved proofs.
+  addition_never_rises(live, flash, less_live, less_flash)
+  (kg, less_kg) = (live + flash, less_live + less_flash)
   product_never_rises(kg, less_kg, plant.steam_kj_per_kg)
   (kj, less_kj) = (kg * plant.steam_kj_per_kg, less_kg * plant.steam_kj_per_kg)
   quotient_never_rises(kj, less_kj, 1e6)
