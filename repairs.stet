@@ -111,6 +111,13 @@ pub fn plan(traps: [Trap], plant: Plant, budget: Money? = none) -> Plan fails Re
     }
   }
 
+  claim if succeeds {
+    is_in_order(result.repairs) and follows_budget(result.repairs, budget)
+  }
+
+  // It never spends more than its budget.
+  claim if succeeds and budget is some(limit) { spend_of(result.repairs) <= limit }
+
   surveyed = survey(traps, plant)
   savings = surveyed.traps.map(loss => loss.live_steam_alone(plant))
   gathered = gather_repairs(traps, savings).values()
@@ -191,9 +198,19 @@ fn Repair.rank(self) -> (Int, F64, F64, Size) {
 // Going down the list, chooses each repair that's worth making and fits what's left of the budget.
 fn choose(edit repairs: [Repair], budget: Money?) {
   claim every i, repair in repairs { is_same_repair(repair, (old repairs)[i]) }
+  claim follows_budget(repairs, budget)
+  claim if budget is some(limit) { spend_of(repairs) <= limit }
 
   var left = budget
-  for edit repair in repairs {
+  for at, edit repair in repairs {
+    invariant every i, each in repairs { is_same_repair(each, (old repairs)[i]) }
+    invariant follows_budget(repairs[..at], budget)
+    invariant if budget is some(limit) {
+      left is some(money) and money == limit - spend_of(repairs[..at])
+    } else {
+      left is none
+    }
+
     is_worthwhile = repair.is_plugged or repair.payback_months() is not none
     repair.is_chosen =
       is_worthwhile and (left is none or left is some(money) and repair.cost <= money)
@@ -297,6 +314,38 @@ spec fn is_gathered_from(
 
 spec fn is_same_repair(repair: Repair, other: Repair) -> Bool {
   identical(repair, Repair { ..other, is_chosen: repair.is_chosen })
+}
+
+spec fn is_in_order(repairs: [Repair]) -> Bool {
+  every later in 0..repairs.size {
+    every at in 0..later { belongs_before(repairs[at], repairs[later]) }
+  }
+}
+
+spec fn belongs_before(a: Repair, b: Repair) -> Bool {
+  is_earlier = a.first_record < b.first_record
+  if a.is_plugged or b.is_plugged { return a.is_plugged and (is_earlier or not b.is_plugged) }
+  a_months = a.payback_months() else return b.payback_months() is none and is_earlier
+  b_months = b.payback_months() else return true
+  if a_months != b_months { return a_months < b_months }
+  if a.saving.loss.cost != b.saving.loss.cost { return a.saving.loss.cost > b.saving.loss.cost }
+  is_earlier
+}
+
+spec fn follows_budget(repairs: [Repair], budget: Money?) -> Bool {
+  every at, repair in repairs {
+    repair.is_chosen
+      == ((repair.is_plugged or repair.payback_months() is not none)
+        and if budget is some(limit) {
+          spend_of(repairs[..at]) + repair.cost <= limit
+        } else {
+          true
+        })
+  }
+}
+
+spec fn spend_of(repairs: [Repair]) -> Int {
+  repairs.sum(repair => if repair.is_chosen { Int(repair.cost) } else { 0 })
 }
 
 spec fn is_live_part(saving: Estimate, lost: Estimate) -> Bool {
