@@ -118,6 +118,29 @@ pub fn plan(traps: [Trap], plant: Plant, budget: Money? = none) -> Plan fails Re
   // It never spends more than its budget.
   claim if succeeds and budget is some(limit) { spend_of(result.repairs) <= limit }
 
+  claim if succeeds { is_total_of(result.total, result.repairs) }
+  claim if succeeds {
+    every name, area in result.areas {
+      is_total_of(area, result.repairs.filter(repair => repair.area == name))
+    }
+  }
+
+  claim if succeeds {
+    every name: Text {
+      result.areas.has(name) == traps.any(trap => trap.area == name)
+    }
+  }
+
+  // No guess goes unflagged, and nothing else is flagged.
+  claim if succeeds { result.is_assumed == traps.any(has_assumed_orifice) }
+  claim if succeeds {
+    every repair in result.repairs {
+      repair.saving.is_assumed == traps.any(
+        trap => is_record_of(trap, repair.tag, repair.area) and has_assumed_orifice(trap)
+      )
+    }
+  }
+
   surveyed = survey(traps, plant)
   savings = surveyed.traps.map(loss => loss.live_steam_alone(plant))
   gathered = gather_repairs(traps, savings).values()
@@ -220,11 +243,37 @@ fn choose(edit repairs: [Repair], budget: Money?) {
 
 // Returns the totals of each of these areas, in their order, and of all the repairs.
 fn total_up(repairs: [Repair], names: [Text]) -> (Map<Text, Totals>, Totals) {
+  claim is_total_of(result.1, repairs)
+  claim every name, area in result.0 {
+    is_total_of(area, repairs.filter(repair => repair.area == name))
+  }
+
+  claim every name: Text {
+    result.0.has(name) == (names.has(name) or repairs.any(repair => repair.area == name))
+  }
+
   var areas = Map<Text, Totals>(), total = Totals.zero()
-  for name in names { areas[name] = Totals.zero() }
+  for at, name in names {
+    invariant every other: Text { areas.has(other) == names[..at].has(other) }
+    invariant every _, area in areas { identical(area, Totals.zero()) }
+
+    areas[name] = Totals.zero()
+  }
+
   for at, repair in repairs {
     invariant total.spend <= at * 1_000_000_000_000
     invariant every _, area in areas { area.spend <= total.spend }
+    invariant is_total_of(total, repairs[..at])
+    invariant every name: Text {
+      is_total_of(
+        areas.get(name) else Totals.zero(),
+        repairs[..at].filter(each => each.area == name),
+      )
+    }
+
+    invariant every name: Text {
+      areas.has(name) == (names.has(name) or repairs[..at].any(each => each.area == name))
+    }
 
     edit area = areas.get_or_insert(repair.area, Totals.zero())
     area = area.plus(repair)
@@ -348,6 +397,22 @@ spec fn spend_of(repairs: [Repair]) -> Int {
   repairs.sum(repair => if repair.is_chosen { Int(repair.cost) } else { 0 })
 }
 
+spec fn is_total_of(totals: Totals, repairs: [Repair]) -> Bool {
+  totals.spend == spend_of(repairs)
+    and identical(totals.saving, sum_saved(repairs, true))
+    and identical(totals.deferred_saving, sum_saved(repairs, false))
+    and totals.saving.is_assumed == repairs.any(each => each.is_chosen and each.saving.is_assumed)
+    and totals.deferred_saving.is_assumed
+      == repairs.any(each => not each.is_chosen and each.saving.is_assumed)
+}
+
+// Adds up the savings of the repairs that are chosen, or of those that aren't.
+spec fn sum_saved(repairs: [Repair], is_chosen: Bool) -> Estimate {
+  last = repairs.last() else return Estimate.zero()
+  before = sum_saved(repairs[..repairs.size - 1], is_chosen)
+  if last.is_chosen == is_chosen { before.plus(last.saving) } else { before }
+}
+
 spec fn is_live_part(saving: Estimate, lost: Estimate) -> Bool {
   saving.loss.live_kg == lost.loss.live_kg
     and saving.loss.flash_kg == 0.0
@@ -357,6 +422,10 @@ spec fn is_live_part(saving: Estimate, lost: Estimate) -> Bool {
 
 // Adds up the estimates whose record, at the same position, has this tag and area.
 spec fn sum_for(tag: Text, area: Text, traps: [Trap], estimates: [Estimate]) -> Estimate {
+  claim result.is_assumed == any at, each in estimates {
+    each.is_assumed and traps.get(at) is some(trap) and is_record_of(trap, tag, area)
+  }
+
   last = estimates.last() else return Estimate.zero()
   before = sum_for(tag, area, traps, estimates[..estimates.size - 1])
   if traps.get(estimates.size - 1) is some(trap) and is_record_of(trap, tag, area) {
