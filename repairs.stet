@@ -89,17 +89,7 @@ pub fn plan(traps: [Trap], plant: Plant, budget: Money? = none) -> Plan fails Re
     is_first_cost_refusal(refusal, traps)
   }
 
-  // Every record counts in exactly one repair.
-  claim if succeeds {
-    every trap in traps {
-      result.repairs.any(repair => is_record_of(trap, repair.tag, repair.area))
-    }
-  }
-
-  claim if succeeds {
-    result.repairs.all_distinct(repair => (repair.tag, repair.area))
-  }
-
+  claim if succeeds { counts_each_once(result.repairs, traps) }
   claim if succeeds {
     every repair in result.repairs { describes_its_records(repair, traps) }
   }
@@ -143,15 +133,21 @@ pub fn plan(traps: [Trap], plant: Plant, budget: Money? = none) -> Plan fails Re
 
   surveyed = survey(traps, plant)
   savings = surveyed.traps.map(loss => loss.live_steam_alone(plant))
-  gathered = gather_repairs(traps, savings).values()
-  prove every repair in gathered {
+  var repairs = gather_repairs(traps, savings).values()
+  prove every repair in repairs {
     is_live_part(repair.saving, sum_for(repair.tag, repair.area, traps, surveyed.traps))
   } by {
     sum_of_live_parts(repair.tag, repair.area, traps, savings, surveyed.traps)
   }
 
-  var repairs = gathered.sorted_by(repair => repair.rank())
+  // These steps keep the search short, which matters to an importer, who gets no saved proofs.
+  prove counts_each_once(repairs, traps)
+  spec gathered = repairs
+  put_in_order(edit repairs)
+  proof reordering_counts_once(gathered, repairs, traps)
+  spec ordered = repairs
   choose(edit repairs, budget)
+  proof choosing_keeps_the_rest(ordered, repairs, traps)
 
   (areas, total) = total_up(repairs, surveyed.areas.keys())
   Plan { repairs, areas, total, is_assumed: surveyed.total.is_assumed }
@@ -207,6 +203,13 @@ fn gather_repairs(traps: [Trap], savings: [Estimate]) -> Map<(Text, Text), Repai
   }
 
   repairs
+}
+
+fn put_in_order(edit repairs: [Repair]) {
+  proved require repairs.all_distinct(repair => repair.first_record)
+  claim is_permutation(repairs, old repairs) and is_in_order(repairs)
+
+  repairs.sort_by(repair => repair.rank())
 }
 
 // A plan is in the order of these. Plugged traps lead, since they flood equipment whatever they
@@ -283,6 +286,33 @@ fn total_up(repairs: [Repair], names: [Text]) -> (Map<Text, Totals>, Totals) {
   (areas, total)
 }
 
+proof fn reordering_counts_once(before: [Repair], after: [Repair], traps: [Trap]) {
+  require is_permutation(after, before), counts_each_once(before, traps)
+  claim counts_each_once(after, traps)
+
+  permutation_has_same_items(after, before)
+  permutation_distinct(after, before, repair => (repair.tag, repair.area))
+}
+
+proof fn choosing_keeps_the_rest(before: [Repair], after: [Repair], traps: [Trap]) {
+  require after.size == before.size,
+    every i in 0..after.size { is_same_repair(after[i], before[i]) }
+  claim if counts_each_once(before, traps) { counts_each_once(after, traps) }
+  claim if is_in_order(before) { is_in_order(after) }
+}
+
+proof fn plus_live_parts(
+  saving: Estimate,
+  lost: Estimate,
+  more_saved: Estimate,
+  more_lost: Estimate,
+) {
+  require is_live_part(saving, lost), is_live_part(more_saved, more_lost)
+  claim is_live_part(saving.plus(more_saved), lost.plus(more_lost))
+
+  plus_never_rises(lost, more_lost, saving, more_saved)
+}
+
 proof fn sum_of_live_parts(
   tag: Text,
   area: Text,
@@ -297,11 +327,11 @@ proof fn sum_of_live_parts(
   if losses.size > 0 {
     last = losses.size - 1
     sum_of_live_parts(tag, area, traps, savings[..last], losses[..last])
-    plus_never_rises(
-      sum_for(tag, area, traps, losses[..last]),
-      losses[last],
+    plus_live_parts(
       sum_for(tag, area, traps, savings[..last]),
+      sum_for(tag, area, traps, losses[..last]),
       savings[last],
+      losses[last],
     )
   }
 }
@@ -310,6 +340,14 @@ proof fn sum_of_live_parts(
 
 spec fn is_record_of(trap: Trap, tag: Text, area: Text) -> Bool {
   trap.tag == tag and trap.area == area
+}
+
+// Every record has a repair, and none has two.
+spec fn counts_each_once(repairs: [Repair], traps: [Trap]) -> Bool {
+  opaque
+  repairs.all_distinct(repair => (repair.tag, repair.area)) and every trap in traps {
+    repairs.any(repair => is_record_of(trap, repair.tag, repair.area))
+  }
 }
 
 // Says what's wrong with this record's repair cost, given the records before it.
@@ -366,6 +404,7 @@ spec fn is_same_repair(repair: Repair, other: Repair) -> Bool {
 }
 
 spec fn is_in_order(repairs: [Repair]) -> Bool {
+  opaque
   every later in 0..repairs.size {
     every at in 0..later { belongs_before(repairs[at], repairs[later]) }
   }
@@ -414,7 +453,7 @@ spec fn sum_saved(repairs: [Repair], is_chosen: Bool) -> Estimate {
 }
 
 spec fn is_live_part(saving: Estimate, lost: Estimate) -> Bool {
-  saving.loss.live_kg == lost.loss.live_kg
+  identical(saving.loss.live_kg, lost.loss.live_kg)
     and saving.loss.flash_kg == 0.0
     and is_at_most(saving.loss, lost.loss)
     and saving.is_assumed == lost.is_assumed
