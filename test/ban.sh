@@ -76,6 +76,30 @@ is_private "$survey" 'survey.traps.clear()'
 is_private "$survey" 'survey.areas["Dryers"] = traploss.Estimate.zero()'
 is_private "$survey" 'survey.total = traploss.Estimate.zero()'
 
+# Nor can a plan's flags be cleared, or what it chose be changed.
+costed='trap.repair_cost = 400'
+plan='var plan = traploss.plan([trap], plant)'
+repair='var repair = plan.repairs[0]'
+total='var total = plan.total'
+
+is_private "$costed" "$plan" 'plan.is_assumed = false'
+is_private "$costed" "$plan" 'plan.repairs.clear()'
+is_private "$costed" "$plan" 'plan.areas.clear()'
+is_private "$costed" "$plan" 'plan.total = traploss.plan([], plant).total'
+is_private "$costed" "$plan" "$repair" 'repair.saving = traploss.Estimate.zero()'
+is_private "$costed" "$plan" "$repair" 'repair.is_chosen = false'
+is_private "$costed" "$plan" "$total" 'total.saving = traploss.Estimate.zero()'
+is_private "$costed" "$plan" "$total" 'total.deferred_saving = traploss.Estimate.zero()'
+
+# A repair cost or a budget that's out of range panics, and doesn't pass for none.
+for line in 'trap.repair_cost = number' '_ = traploss.plan([], plant, number)'; do
+  program "$assume" 'number = Env.args()[0].to_int() else 0' "$line"
+  stet build src/main.stet --dev -o audit > log 2>&1 || { cat log; exit 1; }
+  ./audit 1000000000000 > log 2>&1 || { cat log; exit 1; }
+  if ./audit 1000000000001 > log 2>&1; then echo "accepted: $line"; exit 1; fi
+  grep -q '^stopped: Where' log || { cat log; exit 1; }
+done
+
 # Bare losses can't be added, since their sum would have no flag.
 program "$assume" "$found" '_ = found.loss + found.loss'
 is_rejected 'error: no-operator'
@@ -86,7 +110,7 @@ is_rejected 'error: not-public.*nominal_diameter'
 
 # The flows, which have no flag, can't be called.
 imports='import audit/traploss/flow'
-program '_ = flow.live_steam(3.0, 801_325, 101_325)'
+program '_ = flow.live_steam(:drip, 3.0, 801_325, 101_325)'
 is_rejected 'error: not-listed.*live_steam'
 imports=
 
