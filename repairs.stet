@@ -101,6 +101,16 @@ pub fn plan(traps: [Trap], plant: Plant, budget: Money? = none) -> Plan fails Re
     }
   }
 
+  // Its energy and cost are those of that steam, added up record by record.
+  claim if succeeds and survey(traps, plant) returns found {
+    every repair in result.repairs {
+      identical(
+        repair.saving,
+        sum_for(repair.tag, repair.area, traps, savings_of(found.traps, plant)),
+      )
+    }
+  }
+
   claim if succeeds {
     is_in_order(result.repairs) and follows_budget(result.repairs, budget)
   }
@@ -132,7 +142,7 @@ pub fn plan(traps: [Trap], plant: Plant, budget: Money? = none) -> Plan fails Re
   }
 
   surveyed = survey(traps, plant)
-  savings = surveyed.traps.map(loss => loss.live_steam_alone(plant))
+  savings = savings_of(surveyed.traps, plant)
   var repairs = gather_repairs(traps, savings).values()
   prove every repair in repairs {
     is_live_part(repair.saving, sum_for(repair.tag, repair.area, traps, surveyed.traps))
@@ -153,7 +163,16 @@ pub fn plan(traps: [Trap], plant: Plant, budget: Money? = none) -> Plan fails Re
   Plan { repairs, areas, total, is_assumed: surveyed.total.is_assumed }
 }
 
-// A repaired trap still makes flash steam, so this is all that a repair saves.
+// A repaired trap still makes flash steam, so each record saves only its live steam.
+fn savings_of(losses: [Estimate], plant: Plant) -> List<Estimate> {
+  proved require every each in losses { is_sane(each.loss) and is_priced_for(each.loss, plant) }
+  claim result.size == losses.size and every i, saving in result {
+    is_live_part(saving, losses[i]) and is_priced_for(saving.loss, plant)
+  }
+
+  losses.map(loss => loss.live_steam_alone(plant))
+}
+
 fn Estimate.live_steam_alone(self, plant: Plant) -> Estimate {
   proved require is_sane(@loss), is_priced_for(@loss, plant)
   claim is_live_part(result, self) and is_priced_for(result.loss, plant)

@@ -352,3 +352,35 @@ fn plain_sum(savings: [Estimate]) -> Estimate {
   for saving in savings { loss = loss + saving.loss }
   Estimate { loss, is_assumed: savings.any(saving => saving.is_assumed) }
 }
+
+test "any repair saves no more than its records lose, at any plant" (
+  drawn: List<(Trap, Orifice)>,
+  repair_cost: Money,
+  plant: Plant,
+) {
+  traps = drawn.map(((trap, orifice)) => Trap {
+    ..usable(trap, orifice),
+    tag: "D-1",
+    area: "Dryers",
+    repair_cost,
+  })
+
+  lost = survey(traps, plant).total.loss
+  planned = plan(traps, plant)
+  for repair in planned.repairs {
+    expect parts(lost - repair.saving.loss).all(part => part >= 0.0)
+    expect "{repair}".ends_with(" (orifice assumed)") == planned.is_assumed
+
+    saved = repair.saving.loss.cost
+    expect "{repair}".contains("saves 0.00 a") == (saved == 0.0)
+    expect "{repair}".contains("never pays back") == (plain_payback(repair) > 1200.0)
+  }
+
+  expect parts(planned.total.saving.loss + planned.total.deferred_saving.loss)
+    .all(part => part.is_finite())
+}
+
+test "a spend that's too large for an Int still has a payback" {
+  spend: i128 = 10_000_000 * i128(1_000_000_000_000)
+  expect payback(spend, saving_of(1e19)) == 12.0
+}
