@@ -1,8 +1,9 @@
 // A small audit of a paper mill. One trap's orifice is unknown, so the survey is refused until the
-// program chooses to assume a size for it.
-import traploss { Orifice, Plant, Pressure, Trap }
+// program chooses to assume a size for it. It ends with a plan of repairs.
+import traploss { Orifice, Plant, Pressure, Totals, Trap }
 
 const mill = Plant { steam_kj_per_kg: 2700.0, boiler_efficiency: 0.8, fuel_price_per_gj: 10.0 }
+const budget = 1000
 
 fn surveyed_traps() -> List<Trap> {
   dryer = Trap {
@@ -13,6 +14,7 @@ fn surveyed_traps() -> List<Trap> {
     return_line: Pressure.bar_gauge(0.5),
     hours_per_year: 8000.0,
     orifice: Orifice.millimeters(3.0),
+    repair_cost: 400,
   }
 
   tracer = Trap {
@@ -23,13 +25,14 @@ fn surveyed_traps() -> List<Trap> {
     return_line: Pressure.psi_gauge(0.0),
     hours_per_year: 4000.0,
     orifice: Orifice.inches(0.125),
+    repair_cost: 150,
   }
 
   [
     dryer,
     Trap { ..dryer, tag: "D-2", state: :plugged },
     tracer,
-    Trap { ..tracer, tag: "T-2", orifice: none, connection: :dn20 },
+    Trap { ..tracer, tag: "T-2", orifice: none, connection: :dn20, repair_cost: 250 },
   ]
 }
 
@@ -38,6 +41,30 @@ fn print_report(traps: [Trap]) {
   for at, trap in traps { Console.print("{trap.tag}: {survey.traps[at]}") }
   for area, total in survey.areas { Console.print("{area}: {total}") }
   Console.print("Whole mill: {survey.total}")
+  print_plan(traps)
+}
+
+fn print_plan(traps: [Trap]) {
+  plan = traploss.plan(traps, mill, budget)
+  flag = if plan.is_assumed { " (orifice assumed)" } else { "" }
+  Console.print("Plan for a budget of {budget}{flag}")
+  for repair in plan.repairs {
+    Console.print("{if repair.is_chosen { "Chosen" } else { "Deferred" }} {repair}")
+  }
+
+  for area, totals in plan.areas { print_totals(area, totals) }
+  print_totals("Whole mill", plan.total)
+}
+
+// The payback has no flag of its own, so it shares a line with the saving that it comes from.
+fn print_totals(name: Str, totals: Totals) {
+  payback = match totals.payback_months() {
+    some(months) => "pays back in {months.to_fixed(1)} months"
+    none => "never pays back"
+  }
+
+  Console.print("{name}: spends {totals.spend}, {payback}, saves {totals.saving}")
+  Console.print("{name}: defers {totals.deferred_saving}")
 }
 
 fn main() {
