@@ -1,5 +1,5 @@
 # traploss
-A Stet package for steam trap audits. For each failed trap it estimates a year's live steam, flash steam, energy and cost, and it totals them by area. It refuses a trap whose orifice is unknown, unless your program asks it to assume one.
+A Stet package for steam trap audits. For each failed trap it estimates a year's live steam, flash steam, energy and cost, and it totals them by area. It also plans which traps to repair. It refuses a trap whose orifice is unknown, unless your program asks it to assume one.
 
 Add it to your project with `stet add PATH/TO/THIS/FOLDER audit/traploss`.
 
@@ -32,7 +32,8 @@ That prints `Dryers: 157642 kg live, 59548 kg flash, 586.4 GJ, cost 7330.14`. de
 | `Orifice.millimeters`, `inches` | Make a measured orifice, or fail outside 0.1 to 1000 mm. |
 | `estimate(trap, plant)` | Returns an `Estimate`, or fails with a `Refusal` that names the trap. |
 | `survey(traps, plant)` | Returns an `Estimate` for each of `traps` and `areas`, and their `total`. It fails at the first trap that's refused. |
-| `trap.refusal()` | Says why a trap would be refused, so that you can list them all. |
+| `plan(traps, plant, budget)` | Returns a `Plan` of [repairs](#planning-repairs). The budget is optional. |
+| `trap.refusal()` | Says why a trap's estimate would be refused, so that you can list them all. |
 | `a.plus(b)`, `Estimate.zero()` | Make totals of your own that keep the flag. |
 | `assume_nominal_orifice(trap)` | See below. |
 
@@ -40,7 +41,49 @@ A reading that's out of range fails with a `BadReading`, which holds the number 
 
 An `Estimate` has the flag `is_assumed`, and a `loss` with `live_kg`, `flash_kg`, `energy_gj` and `cost`.
 
-A `Plant`'s `steam_kj_per_kg` is the heat that turns make-up water into the boiler's steam, from 1500 to 4000 with both included. Hours and a plant's numbers have ranged types, and a value outside the range panics. So check numbers from a file with `Hours.of`, `KjPerKg.of`, `Efficiency.of` and `Price.of`, which return none instead.
+A `Plant`'s `steam_kj_per_kg` is the heat that turns make-up water into the boiler's steam, from 1500 to 4000 with both included. Hours, repair costs, budgets and a plant's numbers have ranged types, and a value outside the range panics. So check numbers from a file with `Hours.of`, `Money.of`, `KjPerKg.of`, `Efficiency.of` and `Price.of`, which return none instead.
+
+## Planning repairs
+Give every record a `repair_cost`. That and the budget are `Money`, a whole number from 0 to 1,000,000,000,000 in the fuel's currency. Going on from the example above:
+
+```stet
+  traps = [
+    Trap { ..trap, repair_cost: 400 },
+    Trap { ..trap, tag: "D-2", state: :leaking, repair_cost: 150 },
+    Trap { ..trap, tag: "D-3", state: :plugged, repair_cost: 300 },
+  ]
+
+  plan = traploss.plan(traps, plant, budget: 500)
+  if plan.is_assumed { Console.print("This plan rests on an assumed orifice.") }
+  for repair in plan.repairs {
+    Console.print("{if repair.is_chosen { "Chosen" } else { "Deferred" }} {repair}")
+  }
+
+  Console.print("Spends {plan.total.spend}, and saves {plan.total.saving}")
+```
+```
+Chosen D-3: repair 300, saves 0.00 a year, never pays back
+Deferred D-1: repair 400, saves 5320.41 a year, pays back in 0.9 months
+Chosen D-2: repair 150, saves 1330.10 a year, pays back in 1.4 months
+Spends 450, and saves 39410 kg live, 0 kg flash, 106.4 GJ, cost 1330.10
+```
+
+Records with the same tag and area are one trap, recorded for several seasons. They make one repair, which is paid for once, and whose place in the survey is its first record's. Its **saving** is their live steam alone, with that steam's energy and cost, since a repaired trap still makes flash steam. Its **payback** in months is 12 × the repair cost ÷ the saving's cost. It never pays back if that cost is zero, or the payback is over 1200 months.
+
+A plan lists every repair, in this order:
+1. Traps with any plugged record, in survey order, since they flood equipment whatever they save.
+2. Those that pay back, shortest unrounded payback first. Ties go to the larger saving, and then to survey order.
+3. The rest, in survey order. These are always deferred.
+
+Going down the first two groups, it chooses each repair that costs no more than what's left of the budget. It defers one that costs more, and goes on. With no budget, it chooses them all. **Another set of repairs may save more** for the same budget, as D-1 alone would above.
+
+A budget of none means no limit, so don't pass on what `Money.of` returns unchecked. Write `budget = Money.of(number) else fail …`.
+
+| Type | What it holds |
+|-|-|
+| `Plan` | `repairs`, the `Totals` of each of `areas` in survey order, their `total`, and `is_assumed`. That's set if any of its traps has an assumed orifice, even a deferred one, since a guess can change what's chosen. |
+| `Repair` | `tag`, `area`, the position of its `first_record`, `is_plugged`, `cost`, `saving`, `is_chosen` and `payback_months()`, which is none if it never pays back. The saving is an `Estimate`, and its flag is the repair's. |
+| `Totals` | The chosen repairs' `spend` (an i128), `saving` and joint `payback_months()`, and the others' `deferred_saving`. Each saving is flagged if it includes an assumed orifice. |
 
 ## Refusals
 A trap with several things wrong gets the first of these reasons.
@@ -53,6 +96,13 @@ A trap with several things wrong gets the first of these reasons.
 | `:return_above_inlet` | It's blowing or leaking, and its return pressure is above its inlet pressure. |
 
 **With no connection recorded, an orifice's width isn't checked,** so record one even if you measured the orifice. A slip that still fits the pipe passes too, such as ½ inch (12.7 mm) on DN15.
+
+A plan gets the refusal that its survey would. If there's none, it's refused at the first record that has one of these, which nothing but a plan checks.
+
+| Reason | When |
+|-|-|
+| `:no_repair_cost` | Its repair cost is none. |
+| `:two_repair_costs` | Its repair cost differs from that of an earlier record with the same tag and area. |
 
 ## Unknown orifices
 Record the trap with `orifice: none` and its pipe size, such as `connection: :dn20`, and pass it through `assume_nominal_orifice`. Its estimate is then flagged, and so is every total that includes it. A measured orifice is never replaced, and a trap with no connection size is still refused. A guess is good only for the connection that it was made for, which the orifice holds as `assumed_for`. So if you correct a trap's connection later, or copy its orifice to a trap with another, that trap is refused until you pass it through again.
@@ -69,8 +119,9 @@ limits src/main.stet
 ```
 
 ## Where the flag stops
-The flag is on an `Orifice` and an `Estimate`, and your program can't clear it. It isn't on the numbers inside them.
+The flag is on an `Orifice`, an `Estimate` and a `Plan`, and your program can't clear it. It isn't on the numbers inside them.
 - **An estimate's `loss` has no flag.** `"{found}"` prints "(orifice assumed)", but `"{found.loss}"` and `"{found.loss.cost}"` don't, and nor does a sum that you make of such numbers. Add with `plus`, and if you lay out your own report, put `is_assumed` in it.
+- **A payback, a spend and `is_chosen` have no flag.** Show a payback with its saving, and what was chosen with the plan's `is_assumed`.
 - **An assumed diameter can be entered again as a measured one.** `Orifice.millimeters(orifice.diameter)` has no flag, since the package can't tell where a number came from. So if you save a survey, save an assumed orifice as unknown, or it will come back as measured.
 - **The ban only stops calls of `assume_nominal_orifice`,** in the program that its `limits` line names. It doesn't stop anyone from typing in a guess, even one from the table above.
 
@@ -87,7 +138,7 @@ P₁ and P₂ are the absolute inlet and return pressures. The steam is taken to
 **The constants haven't been checked against their sources.** Those of AM0017, IEC 60534 and IAPWS, and the steam table values in the tests, were written without the documents at hand. Check them before an audit cites them.
 
 ## What's proved
-These hold for every input, rounding included.
+These hold for every input and both duties, rounding included.
 
 **Losses**
 - A plugged trap's steam, energy and cost are all zero.
@@ -95,7 +146,7 @@ These hold for every input, rounding included.
 - No part of a trap's loss rises when its inlet pressure falls, its return pressure rises, or both. Nor does any part of an area's total or the survey's, when that happens at any number of its traps. This compares the same traps in the same order, with none refused before or after.
 - At any plant, a trap's energy and cost follow from its steam as the method says.
 - An accepted trap that isn't plugged, and has an hour or more in service and a pressure difference of a pascal or more, loses some live steam, flash steam and energy. It has a cost too, if fuel costs at least a billionth per GJ.
-- No estimate is ever negative or not a number, and those of a trap, an area and a survey are finite. A total that you make with `plus` isn't proved finite.
+- No estimate is ever negative or not a number, and those of a trap, an area and a survey are finite. A plan's savings, and a total that you make with `plus`, aren't proved finite.
 - Each area's total is the sum of just its own traps, and the survey's total is the sum of them all. Neither is less than any trap in it. The sums are rounded in the traps' order, so the areas may add up to the survey's total only to the last few digits.
 
 **Flags and refusals**
@@ -103,6 +154,16 @@ These hold for every input, rounding included.
 - Only `assume_nominal_orifice` reads the table of nominal sizes, and it changes nothing but an orifice that wasn't measured. That gets the size for the trap's present connection, or is left unknown if it has none.
 - An accepted trap with an assumed orifice loses just what it would with a measured orifice of the nominal size for the connection that it records. A trap that's just been given a guess is refused for nothing but its pressures.
 - A trap is refused exactly when one of [the four reasons](#refusals) holds. A survey is refused exactly when one of its traps is. The refusal names the first such trap, and its first reason.
+
+**Plans**
+- A plan never spends more than its budget.
+- Every record counts in exactly one repair, and every repair has its records' cost and its first record's place.
+- A repair saves all of its records' live steam, with the energy and cost of that steam, and no flash steam. No part of that is more than they lose.
+- A payback is from 0 to 1200 months, or none. If the saving has a cost, and 12 × the spend ÷ that cost is in this range, that's the payback, and otherwise there's none.
+- The repairs are in [the order above](#planning-repairs), and are chosen exactly as it says.
+- A plan has just its survey's areas. Each area's spend, saving and deferred saving are the sums of its own repairs, and the plan's are the sums of them all, rounded in the plan's order.
+- A repair, a total saving and a plan are each flagged exactly when they include an assumed orifice. A flagged repair prints with "(orifice assumed)".
+- A plan is refused exactly when its survey is, with the same refusal, or else at the first record whose repair cost is missing or different, with that reason.
 
 **Readings**
 - A pressure is converted to the nearest pascal, and a lower reading in the same unit never gives a higher pressure. A reading in range is accepted.
@@ -112,13 +173,16 @@ These hold for every input, rounding included.
 - No call into the package panics.
 
 ## What's checked at run time
-Hours and a plant's numbers are checked against their ranges where your program builds a `Trap` or a `Plant`, and one outside its range panics there.
+Hours, repair costs, budgets and a plant's numbers are checked against their ranges where your program builds a `Trap` or a `Plant` or calls `plan`, and one outside its range panics there.
 
 ## What's only tested
 - The size of the steam flows. Flash fractions are compared with steam table values, and the flows with worked examples and plain versions of the formulas. Nothing has been compared with measurements of real traps.
 - That a year's steam is those flows × the hours × the state's share, and the nominal sizes themselves.
+- That a process trap loses 9/14 of a drip trap's live steam, and 12/7 of its flash steam.
 - That a connection's width is its DN number.
-- The rest of printing: the figures, that a small loss isn't shown as zero, that an unflagged estimate shows no flag, and the wording of refusals.
+- The rest of printing: the figures, that a small loss, saving or payback isn't shown as zero, that an unflagged estimate or repair shows no flag, and the wording of refusals.
 - The ends of the range of steam heats, and that a heat of up to 3450 kJ/kg falls outside it if it's given in MJ/kg, Btu/lb or another usual unit. From 3489 kJ/kg up, a heat given in Btu/lb is in range, and passes.
-- That areas come in the order that they first appear.
-- That the ban stops a build, and that another program can't clear a flag, change what a guess was made for, change a survey, add two `Loss` values with `+`, or reach the nominal table or the flows. The compiler enforces these, and test/ban.sh tries each.
+- That areas come in the order that they first appear, in a survey and in a plan.
+- That a repair's payback, and a joint one, are worked out from the right spend and saving.
+- That 100,000 traps are planned quickly. It takes about a tenth of a second, and test/large_plan.stet allows five.
+- That the ban stops a build, and that another program can't clear a flag, change what a guess was made for, change a survey or a plan, add two `Loss` values with `+`, or reach the nominal table or the flows. The compiler enforces these, and test/ban.sh tries each.

@@ -1,4 +1,4 @@
-// Estimates the steam, energy and money that failed steam traps waste.
+// Estimates the steam, energy and money that failed steam traps waste, and plans their repairs.
 
 pub module
 
