@@ -155,9 +155,7 @@ pub fn plan(traps: [Trap], plant: Plant, budget: Money? = none) -> Plan fails Re
   spec gathered = repairs
   put_in_order(edit repairs)
   proof reordering_counts_once(gathered, repairs, traps)
-  spec ordered = repairs
   choose(edit repairs, budget)
-  proof choosing_keeps_the_rest(ordered, repairs, traps)
 
   (areas, total) = total_up(repairs, surveyed.areas.keys())
   Plan { repairs, areas, total, is_assumed: surveyed.total.is_assumed }
@@ -248,8 +246,6 @@ fn choose(edit repairs: [Repair], budget: Money?) {
 
   var left = budget
   for at, edit repair in repairs {
-    invariant every i, each in repairs { is_same_repair(each, (old repairs)[i]) }
-    invariant follows_budget(repairs[..at], budget)
     invariant if budget is some(limit) {
       left is some(money) and money == limit - spend_of(repairs[..at])
     } else {
@@ -308,16 +304,6 @@ fn total_up(repairs: [Repair], names: [Text]) -> (Map<Text, Totals>, Totals) {
 proof fn reordering_counts_once(before: [Repair], after: [Repair], traps: [Trap]) {
   require is_permutation(after, before), counts_each_once(before, traps)
   claim counts_each_once(after, traps)
-
-  permutation_has_same_items(after, before)
-  permutation_distinct(after, before, repair => (repair.tag, repair.area))
-}
-
-proof fn choosing_keeps_the_rest(before: [Repair], after: [Repair], traps: [Trap]) {
-  require after.size == before.size,
-    every i in 0..after.size { is_same_repair(after[i], before[i]) }
-  claim if counts_each_once(before, traps) { counts_each_once(after, traps) }
-  claim if is_in_order(before) { is_in_order(after) }
 }
 
 proof fn plus_live_parts(

@@ -521,6 +521,7 @@ proof fn less_flow_loses_less(
     yearly_loss(live, flash, hours, plant),
   )
 
+  // The year's steam is no more, and so nor is what it costs.
   product_never_rises(live, less_live, hours)
   product_never_rises(flash, less_flash, hours)
   less_steam_costs_less(live * hours, flash * hours, less_live * hours, less_flash * hours, plant)
