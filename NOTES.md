@@ -15,6 +15,9 @@ None.
 9. A plan never spends more than its budget, and every record counts in exactly one repair, chosen or deferred.
 10. No part of a repair's saving is more than its records lose, and no payback is negative, infinite or not a number.
 11. Every saving, repair and plan that rests on an assumed orifice is flagged.
+12. A survey's list of shares has every area exactly once, with the total that the survey gives it.
+13. Every share is a number from 0 to 100, and none is larger than the one before it.
+14. A share rests on every trap in its survey, so it's flagged exactly when any of them has an assumed orifice, even one in another area.
 
 Each of these holds for drip and process traps alike.
 
@@ -31,3 +34,6 @@ Each of these holds for drip and process traps alike.
 - A free repair that saves anything pays back in 0.0 months. One that saves nothing never pays back, so it's deferred unless its trap is plugged.
 - A joint payback is 12 × the spend ÷ the chosen saving's cost, and never pays back by the same rule as a repair's.
 - Rule 2 is about losses. A plan's chosen or deferred saving can rise when a pressure difference falls, since that can change what's chosen.
+- Nor is rule 2 about shares. An area's share can rise when another area loses less.
+- Areas are equal only if their energies are equal as computed. Two that are equal on paper can differ in their last digit, and then the larger goes first.
+- A share that's too small for a float, below about 1e-321%, is 0 and prints as "0.0%".
