@@ -4,7 +4,7 @@ pub module
 
 must not panic
 
-part repairs
+part repairs, shares
 
 import ./flow
 import ./measures { millimeters_per_inch }

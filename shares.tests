@@ -1,0 +1,71 @@
+// README.md's D-1, in any area.
+fn blowing_in(area: Str, hours_per_year: Hours = 8000.0) -> Trap {
+  Trap { ..dryer_trap(), area, hours_per_year }
+}
+
+fn leaking_in(area: Str) -> Trap { Trap { ..blowing_in(area), state: :leaking } }
+
+fn plugged_in(area: Str) -> Trap { Trap { ..blowing_in(area), state: :plugged } }
+
+fn guessed_in(area: Str) -> Trap { Trap { ..guessed_trap(), area } }
+
+fn listed(traps: [Trap], plant: Plant = gas_fired) -> List<AreaShare> {
+  survey(traps, plant).worst_first()
+}
+
+fn names_of(areas: [AreaShare]) -> List<Text> { areas.map(area => area.name) }
+
+test "the worst area is listed first, and the survey's own totals keep their order" {
+  found = survey([leaking_in("Tank farm"), blowing_in("Dryers")], gas_fired)
+  [dryers, tank_farm] = found.worst_first() else panic("there are two areas")
+  expect dryers.name == "Dryers" and dryers.total == found.areas["Dryers"]
+  expect tank_farm.name == "Tank farm" and tank_farm.total == found.areas["Tank farm"]
+  expect agrees(dryers.share, 80.0) and agrees(tank_farm.share, 20.0)
+  expect found.areas.keys() == ["Tank farm", "Dryers"]
+}
+
+test "free fuel changes neither the order nor the shares" {
+  traps = [leaking_in("Tank farm"), blowing_in("Dryers")]
+  free = listed(traps, Plant { ..gas_fired, fuel_price_per_gj: 0.0 })
+  expect names_of(free) == ["Dryers", "Tank farm"]
+  expect free.map(area => area.share) == listed(traps).map(area => area.share)
+}
+
+test "equal areas stay in the order that they first appear" {
+  areas = listed([blowing_in("Presses"), blowing_in("Dryers"), blowing_in("Tank farm")])
+  expect names_of(areas) == ["Presses", "Dryers", "Tank farm"]
+  expect areas.all(area => agrees(area.share, 100.0 / 3.0))
+}
+
+test "areas are ordered by their unrounded energy" {
+  areas = listed([blowing_in("Dryers"), blowing_in("Presses", 8001.0)])
+  expect names_of(areas) == ["Presses", "Dryers"]
+  expect areas[0].share.to_fixed(4) == "50.0031"
+}
+
+test "an area that loses anything comes before one that doesn't, even if both shares are 0" {
+  areas = listed([plugged_in("Yard"), blowing_in("Lab", 1e-321), blowing_in("Dryers")])
+  expect names_of(areas) == ["Dryers", "Lab", "Yard"]
+  expect areas.map(area => area.share) == [100.0, 0.0, 0.0]
+}
+
+test "a lone area's share is exactly 100, whatever it loses" {
+  hours = each(1..=100)
+  expect listed([blowing_in("Dryers", F64(hours * 80))]) is [area] and area.share == 100.0
+}
+
+test "every share is 0 if the survey loses nothing" {
+  areas = listed([plugged_in("Tank farm"), plugged_in("Dryers")])
+  expect names_of(areas) == ["Tank farm", "Dryers"]
+  expect areas.all(area => area.share == 0.0)
+}
+
+test "a survey of no traps lists nothing" { expect listed([]).is_empty() }
+
+test "an assumed orifice flags every area's share, but only its own area's total" {
+  guess = Trap { ..guessed_in("Tank farm"), state: each(State.leaking, State.plugged) }
+  [dryers, tank_farm] = listed([guess, blowing_in("Dryers")]) else panic("there are two areas")
+  expect dryers.is_assumed and not dryers.total.is_assumed
+  expect tank_farm.is_assumed and tank_farm.total.is_assumed
+  expect not listed([leaking_in("Tank farm"), blowing_in("Dryers")]).any(area => area.is_assumed)
+}
