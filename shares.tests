@@ -69,3 +69,66 @@ test "an assumed orifice flags every area's share, but only its own area's total
   expect tank_farm.is_assumed and tank_farm.total.is_assumed
   expect not listed([leaking_in("Tank farm"), blowing_in("Dryers")]).any(area => area.is_assumed)
 }
+
+fn printed_list(traps: [Trap], plant: Plant = gas_fired) -> List<Text> {
+  listed(traps, plant).map(area => "{area}")
+}
+
+test "an area prints its energy, its cost and its share" {
+  traps = [leaking_in("Tank farm"), blowing_in("Dryers")]
+  expect printed_list(traps) == [
+    "Dryers: 586.4 GJ, cost 7330.14, 80.0% of the loss",
+    "Tank farm: 146.6 GJ, cost 1832.54, 20.0% of the loss",
+  ]
+
+  expect printed_list(traps, Plant { ..gas_fired, fuel_price_per_gj: 0.0 }) == [
+    "Dryers: 586.4 GJ, cost 0.00, 80.0% of the loss",
+    "Tank farm: 146.6 GJ, cost 0.00, 20.0% of the loss",
+  ]
+}
+
+test "an area's traps are printed together, and an area that loses nothing is printed too" {
+  traps = [
+    plugged_in("Boiler house"),
+    leaking_in("Dryers"),
+    blowing_in("Presses", 6000.0),
+    leaking_in("Dryers"),
+  ]
+
+  expect printed_list(traps) == [
+    "Presses: 439.8 GJ, cost 5497.61, 60.0% of the loss",
+    "Dryers: 293.2 GJ, cost 3665.07, 40.0% of the loss",
+    "Boiler house: 0.0 GJ, cost 0.00, 0.0% of the loss",
+  ]
+
+  expect printed_list([plugged_in("Tank farm"), plugged_in("Dryers")]) == [
+    "Tank farm: 0.0 GJ, cost 0.00, 0.0% of the loss",
+    "Dryers: 0.0 GJ, cost 0.00, 0.0% of the loss",
+  ]
+}
+
+test "each share is rounded by itself" {
+  thirds = printed_list([blowing_in("Presses"), blowing_in("Dryers"), blowing_in("Tank farm")])
+  expect thirds.count(line => line.ends_with(", 33.3% of the loss")) == 3
+
+  halves = printed_list([blowing_in("Dryers"), blowing_in("Presses", 8001.0)])
+  expect halves.count(line => line.ends_with(", 50.0% of the loss")) == 2
+}
+
+test "a small share, energy or cost doesn't print as zero" {
+  expect printed_list([blowing_in("Lab", 1.0), blowing_in("Dryers")]) == [
+    "Dryers: 586.4 GJ, cost 7330.14, 100.0% of the loss",
+    "Lab: 0.1 GJ, cost 0.92, <0.1% of the loss",
+  ]
+
+  expect printed_list([blowing_in("Lab", 0.001)])
+    == ["Lab: <0.1 GJ, cost <0.01, 100.0% of the loss"]
+}
+
+test "a measured area prints the flag too, if its share rests on another area's guess" {
+  guess = Trap { ..guessed_in("Tank farm"), state: :leaking }
+  expect printed_list([guess, blowing_in("Dryers")]) == [
+    "Dryers: 586.4 GJ, cost 7330.14, 80.0% of the loss (orifice assumed)",
+    "Tank farm: 146.6 GJ, cost 1832.54, 20.0% of the loss (orifice assumed)",
+  ]
+}
