@@ -132,3 +132,65 @@ test "a measured area prints the flag too, if its share rests on another area's 
     "Tank farm: 146.6 GJ, cost 1832.54, 20.0% of the loss (orifice assumed)",
   ]
 }
+
+// These have few sizes of loss, so that areas often tie.
+type Line = Int where 1 <= it <= 6
+data Visit { line: Line, state: State, is_guessed: Bool }
+
+fn Visit.trap(self) -> Trap {
+  area = "Line {@line}"
+  Trap { ..if @is_guessed { guessed_in(area) } else { blowing_in(area) }, state: @state }
+}
+
+test "any list matches one that's worked by hand" (visits: List<Visit>) {
+  traps = visits.map(visit => visit.trap())
+  areas = listed(traps)
+  expect names_of(areas) == plain_order(traps)
+
+  whole = plain_total(traps, gas_fired).loss.energy_gj
+  for area in areas {
+    expect area.total == plain_area(area.name, traps)
+    expect agrees(area.share * whole, 100.0 * area.total.loss.energy_gj)
+    expect area.is_assumed == visits.any(visit => visit.is_guessed)
+  }
+}
+
+// Picks the worst area that's left, again and again. A later one has to lose more to be picked.
+fn plain_order(traps: [Trap]) -> List<Text> {
+  var left = List<Text>(), names = List<Text>()
+  for trap in traps { left.push_unique(trap.area) }
+  while not left.is_empty() {
+    energies = left.map(name => plain_area(name, traps).loss.energy_gj)
+    var worst = 0
+    for at, energy in energies {
+      if energy > energies[worst] { worst = at }
+    }
+
+    names.push(left.remove(worst))
+  }
+
+  names
+}
+
+fn plain_area(name: Str, traps: [Trap]) -> Estimate {
+  plain_total(traps.filter(trap => trap.area == name), gas_fired)
+}
+
+test "any survey's shares fall, add up to 100 or are all 0, and print their flag" (
+  drawn: List<(Trap, Area, Orifice)>,
+  plant: Plant,
+) {
+  traps = drawn.map(((trap, area, orifice)) => Trap { ..usable(trap, orifice), area: area.name })
+  found = survey(traps, plant)
+  areas = found.worst_first()
+  shares = areas.map(area => area.share)
+  expect shares.reversed().is_sorted()
+  expect agrees(
+    shares.sum(share => share),
+    if found.total.loss.energy_gj > 0.0 { 100.0 } else { 0.0 },
+  )
+  for area in areas {
+    expect "{area}".ends_with(" (orifice assumed)") == found.total.is_assumed
+    expect "{area}".contains(", 0.0% of the loss") == (area.share == 0.0)
+  }
+}
