@@ -322,6 +322,9 @@ pub type Survey {
   pub readonly areas: Map<Text, Estimate>,  // In the order that they first appear.
   pub readonly total: Estimate,
 }
+  // So an area's share of the total is always a number from 0 to 100.
+  claim is_finite_total(@total.loss)
+  claim every _, area in @areas { is_at_most(area.loss, @total.loss) }
 
 // Estimates every trap, and totals them. It fails at the first trap that's refused, since totals
 // that left one out would understate the loss.
@@ -376,9 +379,14 @@ pub fn survey(traps: [Trap], plant: Plant) -> Survey fails Refusal {
       identical(areas.get(name) else Estimate.zero(), sum_in(name, traps, estimates))
     }
 
+    invariant is_finite_total(total.loss)
+    invariant every _, area in areas { is_at_most(area.loss, total.loss) }
+
     found = estimate(trap, plant)
     estimates.push(found)
     edit area = areas.get_or_insert(trap.area, Estimate.zero())
+    proof plus_covers(total, found)
+    proof plus_never_rises(total, found, area, found)
     area = area.plus(found)
     total = total.plus(found)
   }
