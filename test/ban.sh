@@ -76,6 +76,13 @@ is_private "$survey" 'survey.traps.clear()'
 is_private "$survey" 'survey.areas["Dryers"] = traploss.Estimate.zero()'
 is_private "$survey" 'survey.total = traploss.Estimate.zero()'
 
+# Nor can a share's flag be cleared, or the share be moved to an entry that has none.
+area='var area = survey.worst_first()[0]'
+
+is_private "$survey" "$area" 'area.is_assumed = false'
+is_private "$survey" "$area" 'area.total = traploss.Estimate.zero()'
+is_private "$survey" "$area" 'area.share = 50.0'
+
 # Nor can a plan's flags be cleared, or what it chose be changed.
 costed='trap.repair_cost = 400'
 plan='var plan = traploss.plan([trap], plant)'
