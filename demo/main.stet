@@ -1,5 +1,5 @@
 // A small audit of a paper mill. One trap's orifice is unknown, so the survey is refused until the
-// program chooses to assume a size for it. It ends with a plan of repairs.
+// program chooses to assume a size for it. It then shows where the loss is, and plans the repairs.
 import traploss { Orifice, Plant, Pressure, Totals, Trap }
 
 const mill = Plant { steam_kj_per_kg: 2700.0, boiler_efficiency: 0.8, fuel_price_per_gj: 10.0 }
@@ -41,6 +41,8 @@ fn print_report(traps: [Trap]) {
   for at, trap in traps { Console.print("{trap.tag}: {survey.traps[at]}") }
   for area, total in survey.areas { Console.print("{area}: {total}") }
   Console.print("Whole mill: {survey.total}")
+  Console.print("Where the loss is")
+  for area in survey.worst_first() { Console.print("{area}") }
   print_plan(traps)
 }
 

@@ -13,6 +13,9 @@ test "the mill is refused at first, and then reported and planned with its flags
     "Dryers: 157642 kg live, 59548 kg flash, 586.4 GJ, cost 7330.14",
     "Tank farm: 42756 kg live, 15813 kg flash, 158.1 GJ, cost 1976.68 (orifice assumed)",
     "Whole mill: 200397 kg live, 75360 kg flash, 744.5 GJ, cost 9306.82 (orifice assumed)",
+    "Where the loss is",
+    "Dryers: 586.4 GJ, cost 7330.14, 78.8% of the loss (orifice assumed)",
+    "Tank farm: 158.1 GJ, cost 1976.68, 21.2% of the loss (orifice assumed)",
     "Plan for a budget of 1000 (orifice assumed)",
     "Chosen D-2: repair 400, saves 0.00 a year, never pays back",
     "Chosen D-1: repair 400, saves 5320.41 a year, pays back in 0.9 months",
