@@ -1,5 +1,5 @@
 # traploss
-A Stet package for steam trap audits. For each failed trap it estimates a year's live steam, flash steam, energy and cost, and it totals them by area. It also plans which traps to repair. It refuses a trap whose orifice is unknown, unless your program asks it to assume one.
+A Stet package for steam trap audits. For each failed trap it estimates a year's live steam, flash steam, energy and cost, and it totals them by area. It also lists the areas that lose the most, and plans which traps to repair. It refuses a trap whose orifice is unknown, unless your program asks it to assume one.
 
 Add it to your project with `stet add PATH/TO/THIS/FOLDER audit/traploss`.
 
@@ -32,6 +32,7 @@ That prints `Dryers: 157642 kg live, 59548 kg flash, 586.4 GJ, cost 7330.14`. de
 | `Orifice.millimeters`, `inches` | Make a measured orifice, or fail outside 0.1 to 1000 mm. |
 | `estimate(trap, plant)` | Returns an `Estimate`, or fails with a `Refusal` that names the trap. |
 | `survey(traps, plant)` | Returns an `Estimate` for each of `traps` and `areas`, and their `total`. It fails at the first trap that's refused. |
+| `survey.worst_first()` | Returns an `AreaShare` for each area, to show [where the loss is](#where-the-loss-is). |
 | `plan(traps, plant, budget)` | Returns a `Plan` of [repairs](#planning-repairs). The budget is optional. |
 | `trap.refusal()` | Says why a trap's estimate would be refused, so that you can list them all. |
 | `a.plus(b)`, `Estimate.zero()` | Make totals of your own that keep the flag. |
@@ -43,8 +44,26 @@ An `Estimate` has the flag `is_assumed`, and a `loss` with `live_kg`, `flash_kg`
 
 A `Plant`'s `steam_kj_per_kg` is the heat that turns make-up water into the boiler's steam, from 1500 to 4000 with both included. Hours, repair costs, budgets and a plant's numbers have ranged types, and a value outside the range panics. So check numbers from a file with `Hours.of`, `Money.of`, `KjPerKg.of`, `Efficiency.of` and `Price.of`, which return none instead.
 
+## Where the loss is
+A survey can list its areas, worst first. Going on from the example above:
+
+```stet
+  leaking = Trap { ..trap, tag: "T-1", area: "Tank farm", state: :leaking }
+  for area in traploss.survey([leaking, trap], plant).worst_first() { Console.print("{area}") }
+```
+```
+Dryers: 586.4 GJ, cost 7330.14, 80.0% of the loss
+Tank farm: 146.6 GJ, cost 1832.54, 20.0% of the loss
+```
+
+Each `AreaShare` has the area's `name`, its `total` and its unrounded `share`, a `Percent` from 0 to 100. That's the area's energy out of the whole survey's. It's the area's share of the cost too, but it still works when fuel is free.
+
+The area with the most energy, unrounded, comes first, and equal areas stay in the order that they first appear. An area that loses nothing is still listed, with a share of 0, even if the whole survey loses nothing. Each share is printed to one decimal by itself, so they needn't add up to 100, and one above zero that would round to zero prints as "<0.1%".
+
+**One assumed orifice flags every share,** since each is out of the whole survey's energy. Every entry then has `is_assumed` set, and prints with "(orifice assumed)". An entry's `total.is_assumed` says whether the guess is in that area.
+
 ## Planning repairs
-Give every record a `repair_cost`. That and the budget are `Money`, a whole number from 0 to 1,000,000,000,000 in the fuel's currency. Going on from the example above:
+Give every record a `repair_cost`. That and the budget are `Money`, a whole number from 0 to 1,000,000,000,000 in the fuel's currency. Going on from the first example:
 
 ```stet
   traps = [
@@ -119,8 +138,9 @@ limits src/main.stet
 ```
 
 ## Where the flag stops
-The flag is on an `Orifice`, an `Estimate` and a `Plan`, and your program can't clear it. It isn't on the numbers inside them.
+The flag is on an `Orifice`, an `Estimate`, an `AreaShare` and a `Plan`, and your program can't clear it. It isn't on the numbers inside them.
 - **An estimate's `loss` has no flag.** `"{found}"` prints "(orifice assumed)", but `"{found.loss}"` and `"{found.loss.cost}"` don't, and nor does a sum that you make of such numbers. Add with `plus`, and if you lay out your own report, put `is_assumed` in it.
+- **A `share` has no flag.** Show it with its entry's `is_assumed`, and not its total's, which misses a guess in another area.
 - **A payback, a spend and `is_chosen` have no flag.** Show a payback with its saving, and what was chosen with the plan's `is_assumed`.
 - **An assumed diameter can be entered again as a measured one.** `Orifice.millimeters(orifice.diameter)` has no flag, since the package can't tell where a number came from. So if you save a survey, save an assumed orifice as unknown, or it will come back as measured.
 - **The ban only stops calls of `assume_nominal_orifice`,** in the program that its `limits` line names. It doesn't stop anyone from typing in a guess, even one from the table above.
@@ -155,6 +175,13 @@ These hold for every input and both duties, rounding included.
 - An accepted trap with an assumed orifice loses just what it would with a measured orifice of the nominal size for the connection that it records. A trap that's just been given a guess is refused for nothing but its pressures.
 - A trap is refused exactly when one of [the four reasons](#refusals) holds. A survey is refused exactly when one of its traps is. The refusal names the first such trap, and its first reason.
 
+**Shares**
+- Every area of a survey is listed exactly once, with the total that the survey gives it, and nothing else is listed.
+- Every share is a number from 0 to 100, and none is larger than one before it.
+- A share is the area's energy ÷ the survey's × 100. It's exactly 0 if the area loses no energy, and otherwise exactly 100 if its energy is the whole survey's.
+- An area with more energy comes before one with less, and equal areas keep the order of the survey's own area totals.
+- An entry is flagged exactly when the survey's total is. A flagged entry prints with "(orifice assumed)".
+
 **Plans**
 - A plan never spends more than its budget.
 - Every record counts in exactly one repair, and every repair has its records' cost and its first record's place.
@@ -180,9 +207,10 @@ Hours, repair costs, budgets and a plant's numbers are checked against their ran
 - That a year's steam is those flows × the hours × the state's share, and the nominal sizes themselves.
 - That a process trap loses 9/14 of a drip trap's live steam, and 12/7 of its flash steam.
 - That a connection's width is its DN number.
-- The rest of printing: the figures, that a small loss, saving or payback isn't shown as zero, that an unflagged estimate or repair shows no flag, and the wording of refusals.
+- The rest of printing: the figures, that a small loss, share, saving or payback isn't shown as zero, that an unflagged estimate, share or repair shows no flag, and the wording of refusals.
 - The ends of the range of steam heats, and that a heat of up to 3450 kJ/kg falls outside it if it's given in MJ/kg, Btu/lb or another usual unit. From 3489 kJ/kg up, a heat given in Btu/lb is in range, and passes.
-- That areas come in the order that they first appear, in a survey and in a plan.
+- That areas come in the order that they first appear, in a survey and in a plan. The order of equal areas in a list of shares rests on that.
+- That the unrounded shares add up to 100, to the last few digits, if the survey loses any energy.
 - That a repair's payback, and a joint one, are worked out from the right spend and saving.
-- That 100,000 traps are planned quickly. It takes about a tenth of a second, and test/large_plan.stet allows five.
-- That the ban stops a build, and that another program can't clear a flag, change what a guess was made for, change a survey or a plan, add two `Loss` values with `+`, or reach the nominal table or the flows. The compiler enforces these, and test/ban.sh tries each.
+- That 100,000 traps are planned quickly. It takes about a tenth of a second, and test/large_plan.stet allows five. test/large_shares.stet does the same for a list of 100,000 areas.
+- That the ban stops a build, and that another program can't clear a flag, change what a guess was made for, change a survey, a share or a plan, add two `Loss` values with `+`, or reach the nominal table or the flows. The compiler enforces these, and test/ban.sh tries each.
