@@ -160,19 +160,22 @@ P₁ and P₂ are the absolute inlet and return pressures. The steam is taken to
 ## What's proved
 These hold for every input and both duties, rounding included.
 
+**Two figures tie only if they're exactly equal as computed.** Paybacks, or areas' energies, that are equal on paper can differ by a rounding error, which then settles their order. So a plan with a budget may choose the one of two such repairs that saves less.
+
 **Losses**
 - A plugged trap's steam, energy and cost are all zero.
 - No loss above zero comes from an orifice that's as wide as its trap's recorded connection, or wider.
-- No part of a trap's loss rises when its inlet pressure falls, its return pressure rises, or both. Nor does any part of an area's total or the survey's, when that happens at any number of its traps. This compares the same traps in the same order, with none refused before or after.
+- No part of a trap's loss rises when its inlet pressure falls, its return pressure rises, or both. Nor does any part of an area's total or the survey's, if the traps keep their order and none is refused. A smaller pressure difference at a higher inlet pressure can still lose more.
 - At any plant, a trap's energy and cost follow from its steam as the method says.
 - An accepted trap that isn't plugged, and has an hour or more in service and a pressure difference of a pascal or more, loses some live steam, flash steam and energy. It has a cost too, if fuel costs at least a billionth per GJ.
-- No estimate is ever negative or not a number, and those of a trap, an area and a survey are finite. A plan's savings, and a total that you make with `plus`, aren't proved finite.
+- Every part of an estimate is a number, and is never negative. A trap's, an area's and a survey's are finite. A plan's savings, and a total that you make with `plus`, aren't proved finite.
 - Each area's total is the sum of just its own traps, and the survey's total is the sum of them all. Neither is less than any trap in it. The sums are rounded in the traps' order, so the areas may add up to the survey's total only to the last few digits.
 
 **Flags and refusals**
-- An assumed orifice is marked and a measured one isn't. An estimate is flagged exactly when its orifice is marked, and a total exactly when one of its traps is flagged. A flagged estimate prints with "(orifice assumed)". These stop [where the flag does](#where-the-flag-stops).
+- An estimate is flagged exactly when its orifice was assumed, and a total exactly when one of its traps is flagged. A flagged estimate prints with "(orifice assumed)". But see [where the flag stops](#where-the-flag-stops).
 - Only `assume_nominal_orifice` reads the table of nominal sizes, and it changes nothing but an orifice that wasn't measured. That gets the size for the trap's present connection, or is left unknown if it has none.
-- An accepted trap with an assumed orifice loses just what it would with a measured orifice of the nominal size for the connection that it records. A trap that's just been given a guess is refused for nothing but its pressures.
+- An accepted trap with an assumed orifice loses just what it would with a measured orifice of the nominal size for the connection that it records.
+- A trap that's just been given a nominal size is never refused for its orifice.
 - A trap is refused exactly when one of [the four reasons](#refusals) holds. A survey is refused exactly when one of its traps is. The refusal names the first such trap, and its first reason.
 
 **Shares**
@@ -186,18 +189,18 @@ These hold for every input and both duties, rounding included.
 - A plan never spends more than its budget.
 - Every record counts in exactly one repair, and every repair has its records' cost and its first record's place.
 - A repair saves all of its records' live steam, with the energy and cost of that steam, and no flash steam. No part of that is more than they lose.
-- A payback is from 0 to 1200 months, or none. If the saving has a cost, and 12 × the spend ÷ that cost is in this range, that's the payback, and otherwise there's none.
-- The repairs are in [the order above](#planning-repairs), and are chosen exactly as it says.
+- A payback is from 0 to 1200 months, or none. It's 12 × a spend ÷ a saving's cost, wherever that's in this range. That a repair or a total uses the right spend and saving is only tested.
+- Going by those paybacks, the repairs are in [the order above](#planning-repairs), and are chosen exactly as it says.
 - A plan has just its survey's areas. Each area's spend, saving and deferred saving are the sums of its own repairs, and the plan's are the sums of them all, rounded in the plan's order.
 - A repair, a total saving and a plan are each flagged exactly when they include an assumed orifice. A flagged repair prints with "(orifice assumed)".
-- A plan is refused exactly when its survey is, with the same refusal, or else at the first record whose repair cost is missing or different, with that reason.
+- If its survey is refused, a plan gets the same refusal. Otherwise it's refused exactly when a repair cost is missing, or differs between one trap's records. The refusal names the first such record, and that reason.
 
 **Readings**
 - A pressure is converted to the nearest pascal, and a lower reading in the same unit never gives a higher pressure. A reading in range is accepted.
 - An orifice is accepted exactly when it's from 0.1 to 1000 mm, and keeps the size that was read.
 
 **Panics**
-- No call into the package panics.
+- No call into the package panics, once its numbers have passed [the range checks below](#whats-checked-at-run-time).
 
 ## What's checked at run time
 Hours, repair costs, budgets and a plant's numbers are checked against their ranges where your program builds a `Trap` or a `Plant` or calls `plan`, and one outside its range panics there.
@@ -211,6 +214,5 @@ Hours, repair costs, budgets and a plant's numbers are checked against their ran
 - The ends of the range of steam heats, and that a heat of up to 3450 kJ/kg falls outside it if it's given in MJ/kg, Btu/lb or another usual unit. From 3489 kJ/kg up, a heat given in Btu/lb is in range, and passes.
 - That areas come in the order that they first appear, in a survey and in a plan. The order of equal areas in a list of shares rests on that.
 - That the unrounded shares add up to 100, to the last few digits, if the survey loses any energy.
-- That a repair's payback, and a joint one, are worked out from the right spend and saving.
 - That 100,000 traps are planned quickly. It takes about a tenth of a second, and test/large_plan.stet allows five. test/large_shares.stet does the same for a list of 100,000 areas.
 - That the ban stops a build, and that another program can't clear a flag, change what a guess was made for, change a survey, a share or a plan, add two `Loss` values with `+`, or reach the nominal table or the flows. The compiler enforces these, and test/ban.sh tries each.
