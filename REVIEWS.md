@@ -21,3 +21,28 @@ README.md or NOTES.md allows each of these. Unless it says otherwise, each trap 
 4. **A mistyped budget can become no limit.** `plan(traps, plant, Money.of(number))` builds, and with a number of −5 it plans as if there were no budget. README.md warns of this. Should a plan with no limit have to be asked for by name?
 5. **A guess can lose its flag.** `Orifice.millimeters(orifice.diameter)` of an assumed orifice gives the same loss with no flag, as would happen to a survey that's saved by its diameters and loaded again. README.md warns of this, and the owner knows of it. Is the warning enough?
 6. **A slip in a reading can still get a confident figure.** With no connection recorded, 3 inches in place of 3 mm costs 4729113.19 and not 7330.14, and the pipe's own ½ inch on DN15 costs 131364.26. The owner accepted both. But a blowing trap whose inlet pressure was copied into its return pressure is accepted too, and prints just as a plugged one does. Its repair "never pays back", so it's deferred. Should an open trap with equal pressures be refused, as one with swapped pressures is?
+
+## 2027-01-07, a second review, of commit f16cb74
+**No bug was found.** This review looked where the one above didn't. Its six gaps still stand, and seven more are listed below.
+
+### What was tried
+All of it went through separate projects that added the package with `stet add`.
+- **Other targets:** 2,000 drawn surveys, with their shares and plans, printed the same bytes from a native build, JavaScript and WebAssembly. They used the ends of the ranges, and names that aren't ASCII. Their 24,301 printed estimates matched Python's rounding of the raw figures, except that an exact half rounds up.
+- **Changing one thing:** in 5,000 drawn surveys, no plan's choices changed when each record was split into two seasons, when all prices and the budget were doubled, or when the budget was cut to the spend. Reversing the survey kept the areas' costs. Doubling every orifice kept the shares, and cost four times as much.
+- **The ban:** it stops a call from another package, whether that's granted the call or trusted, and under `stet run` and `stet check` too. README.md's lines give an error, and aren't ignored, in a library or beside a starter's own `limits` block. A contract can't make the call at all.
+- **The flags and ranges:** a trap or an estimate can't be saved as bytes, or handed to JavaScript to be changed. A plant that's read from JSON is refused if it's out of range. Hours that are edited out of range, or aren't a number, panic as README.md says.
+- **Ways to run it:** 100,000 traps took under a second in a development build and under `stet run`, and 20,000 did in an importer's test. Eight tasks that planned one survey at once got one answer. `stet release` passes for the package, and for an importer that says `must terminate`.
+- **Size:** a million traps, each in its own area, with losses that rise, fall, rise and then fall, or repeat. A plan and a list of shares took about 3 s together.
+
+The constants are still unchecked against their sources, which weren't at hand.
+
+### For the owner to decide
+README.md, NOTES.md or a ticket allows each of these, and they're numbered on from the list above. Unless it says otherwise, each trap is README.md's D-1 at its plant, with a repair cost of 400.
+
+7. **A plugged trap that's out of service still goes first, so a larger budget can save nothing.** Plan D-1 and P (plugged, 0 hours, repair cost 450). A budget of 449 repairs D-1, and saves 5320.41. A budget of 450 repairs P, and saves 0.00, though a trap with no hours floods nothing. It happens with traps in service too: 100 more in the budget lowered the saving in 276 of the 5,000 drawn surveys. README.md only says that another set may save more for the *same* budget. Should a plugged record need some hours to go first, and should README.md warn that more money can save less?
+8. **A guess can change another area's plan, and nothing in that area is flagged.** Plan D-1 and G (in Tank farm, assumed on DN20) with a budget of 400. G is chosen, so Dryers spends 0 and defers 5320.41, with no flag on its totals or its repair. If G is measured at 2 mm, Dryers spends 400 and saves 5320.41. The plan's own flag is set, but someone who's sent just the Dryers lines can't tell. Should an area's `Totals` carry the plan's flag, as an `AreaShare` carries the survey's?
+9. **The worst area needn't be the one with the most to save.** With D-1 in Dryers and a 3.5 mm process trap in Presses, Presses leads with 56.0% of the loss. But its repair saves 4655.35, and D-1's saves 5320.41, since shares count the flash steam that a repaired trap still makes. An entry prints no split between live and flash steam. Should README.md's section on shares say so?
+10. **A refusal doesn't say which record it means.** With a D-1 in Dryers, and two in Presses whose repair costs are 400 and 450, the plan fails with "trap D-1 has two different repair costs". A `Refusal` has no area or position, so the auditor may check the wrong trap, and `trap.refusal()` is none for all three. Should it hold the record's area and position?
+11. **README.md's ban misses a second program, and a second copy of the package.** With its lines in place, src/report/main.stet still assumes an orifice, as README.md warns. So does src/main.stet itself, if it imports the package under a second name such as other/traploss. Both results are flagged. `limits src` stops the first, and `nobody may use other opt-outs` stops the second. Should README.md show those?
+12. **Three ranges that panic aren't given in README.md or NOTES.md.** They're hours (0 to 8784), efficiency (0.01 to 1.2) and the fuel's price (0 to 1e15). An efficiency of 80 that's read at run time, and meant as a percentage, stops the program with "The value doesn't meet its type's `where` clause". Should README.md list them?
+13. **A high-pressure trap's cost is overstated, with no flag.** A process trap from 200 to 0 bar gauge costs 258320.39. Without the 35% that README.md says the fixed density adds to its flash steam, that's about 213600. The owner accepted that density before there were process traps, whose loss here is two thirds flash steam. Savings and paybacks aren't affected. Does it still stand?
