@@ -97,6 +97,24 @@ test "a plan gets its survey's refusal before any for a repair cost" {
     == "trap Y has an orifice of unknown size"
 }
 
+test "a plan is refused for a trap's hours or a missing tag, before any repair cost" {
+  trap = costed("D-1")
+  last = Trap { ..trap, hours_per_year: 3785.0, state: each(State.all) }
+  expect refusal_of([trap, trap]) == over_a_year
+  expect refusal_of([winter(), last]) == over_a_year
+  expect refusal_of([uncosted("X"), trap, trap]) == over_a_year
+  expect refusal_of([costed("")]) == no_tag and refusal_of([costed("  ")]) == no_tag
+}
+
+test "a plan counts a whole leap year for each trap" {
+  expect plan([winter(), Trap { ..winter(), hours_per_year: 3784.0 }], gas_fired).repairs
+      is [repair]
+    and cost_of(repair.saving) == "5841.81"
+
+  trap = costed("D-1")
+  expect plan([trap, Trap { ..trap, area: "Presses" }], gas_fired).total.spend == 800
+}
+
 test "only a plan needs repair costs" {
   trap = Trap { ..uncosted("X"), state: each(State.all) }
   expect refusal_of([trap]) == "trap X has no repair cost"

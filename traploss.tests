@@ -437,6 +437,51 @@ test "a survey is refused for its first trap that can't be estimated" {
   expect survey(traps, gas_fired) fails Refusal { tag: "T-2", reason: :unknown_orifice }
 }
 
+fn survey_refusal(traps: [Trap]) -> Text {
+  _ = survey(traps, gas_fired) catch refusal { return "{refusal}" }
+  "accepted"
+}
+
+fn season(hours_per_year: Hours) -> Trap { Trap { ..dryer_trap(), hours_per_year } }
+
+const over_a_year = "trap D-1 has more hours than a year"
+const no_tag = "a trap has no tag"
+
+test "a survey is refused once one trap's hours come to 8785, in any state" {
+  last = Trap { ..season(3785.0), state: each(State.all) }
+  expect survey_refusal([dryer_trap(), dryer_trap()]) == over_a_year
+  expect survey_refusal([season(5000.0), last]) == over_a_year
+  expect survey_refusal([season(2500.0), blowing_trap(), last, season(2500.0)]) == over_a_year
+}
+
+test "a trap's hours may come to anything under 8785, even by a repeat" {
+  expect survey_refusal([season(5000.0), season(each(3784.0, 3784.999))]) == "accepted"
+  expect survey_refusal([season(4000.0), season(4000.0)]) == "accepted"
+}
+
+test "the same tag in another area is another trap, with its own hours" {
+  found = survey([dryer_trap(), Trap { ..dryer_trap(), area: "Presses" }], gas_fired)
+  expect found.total.loss.cost.to_fixed(2) == "14660.28"
+}
+
+test "a trap whose tag is empty or white space is refused in a survey, but not by itself" {
+  trap = Trap { ..dryer_trap(), tag: each("", "  ", "\t\r\n", "\u{a0}", " \u{3000}") }
+  expect survey_refusal([trap]) == no_tag
+  expect trap.refusal() is none and printed(trap).ends_with("cost 7330.14")
+}
+
+test "a trap that can't be estimated is refused before any earlier record that's at fault" {
+  unknown = Trap { ..dryer_trap(), tag: "Y", orifice: none }
+  second = Trap { ..dryer_trap(), tag: each("D-1", "") }
+  expect survey_refusal([dryer_trap(), second, unknown]) == "trap Y has an orifice of unknown size"
+}
+
+test "a survey is otherwise refused at its first record that's at fault" {
+  untagged = Trap { ..dryer_trap(), tag: "" }
+  expect survey_refusal([dryer_trap(), dryer_trap(), untagged]) == over_a_year
+  expect survey_refusal([dryer_trap(), untagged, dryer_trap()]) == no_tag
+}
+
 test "a large survey of the costliest traps there can be still adds up" {
   plant = Plant { steam_kj_per_kg: 4000.0, boiler_efficiency: 0.01, fuel_price_per_gj: 1e15 }
   trap = Trap {
