@@ -94,6 +94,11 @@ pub fn plan(traps: [Trap], plant: Plant, budget: Money? = none) -> Plan fails Re
     every repair in result.repairs { describes_its_records(repair, traps) }
   }
 
+  // No repair saves more than a year's steam.
+  claim if succeeds {
+    every repair in result.repairs { hours_for(repair.tag, repair.area, traps) < 8785.0 }
+  }
+
   // A repair saves all of its records' live steam, and never more of anything than they lose.
   claim if succeeds and survey(traps, plant) returns found {
     every repair in result.repairs {

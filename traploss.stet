@@ -4,8 +4,9 @@ pub module
 
 must not panic
 
-part repairs, shares
+part records, repairs, shares
 
+import unicode
 import ./flow
 import ./measures { millimeters_per_inch }
 
@@ -334,6 +335,13 @@ pub fn survey(traps: [Trap], plant: Plant) -> Survey fails Refusal {
     traps.first_where(trap => trap.refusal() is not none) is some(first)
       and is_refusal_of(refusal, first)
   }
+
+  // No trap is counted for more than a year, and every trap has a tag to tell it from the others.
+  claim if succeeds {
+    every trap in traps { hours_for(trap.tag, trap.area, traps) < 8785.0 }
+  }
+
+  claim if succeeds { not traps.any(has_no_tag) }
 
   claim if succeeds {
     result.traps.size == traps.size
