@@ -18,6 +18,7 @@ None.
 12. A survey's list of shares has every area exactly once, with the total that the survey gives it.
 13. Every share is a number from 0 to 100, and none is larger than the one before it.
 14. A share rests on every trap in its survey, so it's flagged exactly when any of them has an assumed orifice, even one in another area.
+15. No accepted survey or plan counts a trap for 8785 hours or more.
 
 Each of these holds for drip and process traps alike.
 
@@ -27,7 +28,9 @@ Each of these holds for drip and process traps alike.
 - Pressures are rounded to the nearest pascal. Gauge pressures are above a standard atmosphere.
 - A printed loss that's above zero, but would round to zero, is shown as "<1 kg", "<0.1 GJ" or "cost <0.01".
 - Areas are matched by their exact names, so "Dryers" and "dryers" are two areas.
-- Two records with the same tag both count in a survey, since one trap may be recorded for two seasons. If their area is the same too, a plan makes them one repair. Tags are matched exactly, as areas are.
+- Tags are matched exactly, as areas are.
+- White space is whatever Unicode counts as such, so it includes tabs and no-break spaces, but not zero-width ones.
+- A trap's hours are added as floats, in survey order. So fractions that come to exactly 8785 on paper can fall short in the last digit, and pass.
 - A repair's saving that's above zero, but would round to zero, is shown as "<0.01", and such a payback as "<0.1".
 - The "larger saving" that breaks a tie is the one with the larger cost, and not the one with more steam.
 - Paybacks tie only if they're equal as computed. Two that are equal on paper can differ in their last digit, and then the shorter goes first.

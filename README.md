@@ -31,7 +31,7 @@ That prints `Dryers: 157642 kg live, 59548 kg flash, 586.4 GJ, cost 7330.14`. de
 | `Pressure.bar_gauge`, `bar_absolute`, `psi_gauge`, `psi_absolute` | Make a pressure, or fail outside 0.00612 to 218 bar absolute, the range of the steam table. |
 | `Orifice.millimeters`, `inches` | Make a measured orifice, or fail outside 0.1 to 1000 mm. |
 | `estimate(trap, plant)` | Returns an `Estimate`, or fails with a `Refusal` that names the trap. |
-| `survey(traps, plant)` | Returns an `Estimate` for each of `traps` and `areas`, and their `total`. It fails at the first trap that's refused. |
+| `survey(traps, plant)` | Returns an `Estimate` for each of `traps` and `areas`, and their `total`. It fails if a trap or a record is [refused](#refusals). |
 | `survey.worst_first()` | Returns an `AreaShare` for each area, to show [where the loss is](#where-the-loss-is). |
 | `plan(traps, plant, budget)` | Returns a `Plan` of [repairs](#planning-repairs). The budget is optional. |
 | `trap.refusal()` | Says why a trap's estimate would be refused, so that you can list them all. |
@@ -116,6 +116,15 @@ A trap with several things wrong gets the first of these reasons.
 
 **With no connection recorded, an orifice's width isn't checked,** so record one even if you measured the orifice. A slip that still fits the pipe passes too, such as ½ inch (12.7 mm) on DN15.
 
+A survey gets the refusal of its first such trap. If there's none, it's refused at the first record that has one of these, with the first that applies. `estimate` and `trap.refusal()` don't check them.
+
+| Reason | When |
+|-|-|
+| `:no_tag` | Its tag is empty, or only white space. |
+| `:over_a_year` | It takes one trap's hours to 8785 or more. That counts every record with its tag and area, in any state. |
+
+**A repeated record that fits in a year passes,** and counts twice, since it looks like another season of the same trap.
+
 A plan gets the refusal that its survey would. If there's none, it's refused at the first record that has one of these, which nothing but a plan checks.
 
 | Reason | When |
@@ -176,7 +185,8 @@ These hold for every input and both duties, rounding included.
 - Only `assume_nominal_orifice` reads the table of nominal sizes, and it changes nothing but an orifice that wasn't measured. That gets the size for the trap's present connection, or is left unknown if it has none.
 - An accepted trap with an assumed orifice loses just what it would with a measured orifice of the nominal size for the connection that it records.
 - A trap that's just been given a nominal size is never refused for its orifice.
-- A trap is refused exactly when one of [the four reasons](#refusals) holds. A survey is refused exactly when one of its traps is. The refusal names the first such trap, and its first reason.
+- A trap is refused exactly when one of [the four reasons](#refusals) holds. A survey is refused exactly when one of its traps is, or one of its records is at fault. The refusal names the first such trap, or else the first such record, and its first reason.
+- No accepted survey or plan has a trap with no tag, or counts a trap for 8785 hours or more. The hours are added and rounded in the records' order.
 
 **Shares**
 - Every area of a survey is listed exactly once, with the total that the survey gives it, and nothing else is listed.

@@ -2,7 +2,57 @@
 
 part of traploss
 
-// The claims about them are written in these terms.
+// A leap year has 8784 hours. The extra one lets seasons that were rounded add up to a year.
+const too_many_hours = 8785.0
+
+// Fails at the first record that has no tag, or takes its trap's hours past a year.
+fn check_records(traps: [Trap]) fails Refusal {
+  claim succeeds == is_sound_before(traps.size, traps)
+  claim if fails Refusal(refusal) { is_first_record_refusal(refusal, traps) }
+  claim if succeeds {
+    every trap in traps { hours_for(trap.tag, trap.area, traps) < 8785.0 }
+  }
+
+  var hours = Map<(Text, Text), F64>()
+  for at, trap in traps {
+    invariant is_sound_before(at, traps)
+    invariant every tag: Text {
+      every area: Text {
+        identical(hours.get((tag, area)) else 0.0, hours_for(tag, area, traps[..at]))
+          and hours_for(tag, area, traps[..at]) < 8785.0
+      }
+    }
+
+    if unicode.trim(trap.tag).is_empty() { fail Refusal { tag: trap.tag, reason: :no_tag } }
+
+    edit so_far = hours.get_or_insert((trap.tag, trap.area), 0.0)
+    so_far += trap.hours_per_year
+    if so_far >= too_many_hours { fail Refusal { tag: trap.tag, reason: :over_a_year } }
+  }
+}
+
+// The claims above are written in these terms.
+
+// Says what's wrong with this record, given the records before it.
+spec fn record_fault(trap: Trap, earlier: [Trap]) -> Reason? {
+  if has_no_tag(trap) { return :no_tag }
+  if hours_for(trap.tag, trap.area, earlier) + trap.hours_per_year >= 8785.0 { return :over_a_year }
+  none
+}
+
+spec fn is_sound_before(end: Int, traps: [Trap]) -> Bool {
+  every at, trap in traps {
+    if at < end { record_fault(trap, traps[..at]) is none }
+  }
+}
+
+spec fn is_first_record_refusal(refusal: Refusal, traps: [Trap]) -> Bool {
+  any at, trap in traps {
+    is_sound_before(at, traps)
+      and refusal.tag == trap.tag
+      and record_fault(trap, traps[..at]) == refusal.reason
+  }
+}
 
 spec fn has_no_tag(trap: Trap) -> Bool { unicode.trim(trap.tag).is_empty() }
 

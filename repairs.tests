@@ -81,7 +81,8 @@ test "records are two repairs unless both their tags and their areas match exact
 
 test "a repair is flagged if any of its records has an assumed orifice, even a plugged one" {
   guessed = assume_nominal_orifice(Trap { ..summer(), orifice: none, state: each(State.all) })
-  expect plan([winter(), guessed, winter()], gas_fired).repairs[0].saving.is_assumed
+  measured = Trap { ..winter(), hours_per_year: 2500.0 }
+  expect plan([measured, guessed, measured], gas_fired).repairs[0].saving.is_assumed
   expect not repair_of(winter()).saving.is_assumed
 }
 
@@ -119,7 +120,7 @@ test "only a plan needs repair costs" {
   trap = Trap { ..uncosted("X"), state: each(State.all) }
   expect refusal_of([trap]) == "trap X has no repair cost"
   expect survey([trap], gas_fired).total == estimate(trap, gas_fired)
-  expect survey([costed("X"), costed("X", 450)], gas_fired).traps.size == 2
+  expect survey([winter(), Trap { ..summer(), repair_cost: 450 }], gas_fired).traps.size == 2
 }
 
 test "a plan is refused at the first record whose repair cost is missing or different" {
@@ -127,7 +128,8 @@ test "a plan is refused at the first record whose repair cost is missing or diff
   expect refusal_of([winter(), dearer]) == "trap D-1 has two different repair costs"
   expect refusal_of([winter(), dearer, uncosted("X")]) == "trap D-1 has two different repair costs"
   expect refusal_of([winter(), uncosted("X"), dearer]) == "trap X has no repair cost"
-  expect refusal_of([winter(), uncosted("D-1")]) == "trap D-1 has no repair cost"
+  expect refusal_of([winter(), Trap { ..summer(), repair_cost: none }])
+    == "trap D-1 has no repair cost"
 }
 
 test "money is a whole number from 0 to a trillion" {
@@ -170,7 +172,7 @@ test "plugged traps, and those that never pay back, keep the order of their firs
     Trap { ..costed("Z"), hours_per_year: 1.0 },
     Trap { ..costed("Q"), hours_per_year: 0.0 },
     Trap { ..costed("Y"), hours_per_year: 2.0 },
-    Trap { ..costed("P"), state: :plugged },
+    Trap { ..costed("P"), state: :plugged, hours_per_year: 700.0 },
     costed("P"),
     Trap { ..costed("Q"), state: :plugged },
     Trap { ..costed("Z"), hours_per_year: 0.0 },
@@ -283,19 +285,35 @@ fn Record.trap(self, costs: [Hundreds; 4]) -> Trap {
   if @is_guessed { assume_nominal_orifice(Trap { ..trap, orifice: none }) } else { trap }
 }
 
+// Leaves out each record that would take its trap past a year.
+fn within_a_year(traps: [Trap]) -> List<Trap> {
+  var kept = List<Trap>()
+  for trap in traps {
+    own = kept.filter(other => other.tag == trap.tag and other.area == trap.area)
+    if own.sum(other => other.hours_per_year) + trap.hours_per_year < 8785.0 { kept.push(trap) }
+  }
+
+  kept
+}
+
 test "any plan matches one that's worked by hand" (
   records: List<Record>,
   costs: [Hundreds; 4],
   hundreds: Hundreds?,
 ) {
-  traps = records.map(record => record.trap(costs))
+  drawn = records.map(record => record.trap(costs))
+  traps = within_a_year(drawn)
   budget: Money? = if hundreds is some(count) { 100 * count } else { none }
+  if traps.size < drawn.size {
+    expect plan(drawn, gas_fired, budget) fails Refusal { reason: :over_a_year, .. }
+  }
+
   planned = plan(traps, gas_fired, budget)
 
   expected = plain_plan(traps, budget)
   expect planned.repairs == expected
   expect planned.total == plain_totals(expected)
-  expect planned.is_assumed == records.any(record => record.is_guessed)
+  expect planned.is_assumed == traps.any(trap => trap.orifice?.is_assumed == true)
 
   var names = List<Text>()
   for trap in traps { names.push_unique(trap.area) }
@@ -380,6 +398,7 @@ test "any repair saves no more than its records lose, at any plant" (
     ..usable(trap, orifice),
     tag: "D-1",
     area: "Dryers",
+    hours_per_year: trap.hours_per_year / F64(drawn.size),
     repair_cost,
   })
 

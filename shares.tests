@@ -10,7 +10,7 @@ fn plugged_in(area: Str) -> Trap { Trap { ..blowing_in(area), state: :plugged } 
 fn guessed_in(area: Str) -> Trap { Trap { ..guessed_trap(), area } }
 
 fn listed(traps: [Trap], plant: Plant = gas_fired) -> List<AreaShare> {
-  survey(traps, plant).worst_first()
+  survey(numbered(traps), plant).worst_first()
 }
 
 fn names_of(areas: [AreaShare]) -> List<Text> { areas.map(area => area.name) }
@@ -181,7 +181,7 @@ test "any survey's shares fall, add up to 100 or are all 0, and print their flag
   plant: Plant,
 ) {
   traps = drawn.map(((trap, area, orifice)) => Trap { ..usable(trap, orifice), area: area.name })
-  found = survey(traps, plant)
+  found = survey(numbered(traps), plant)
   areas = found.worst_first()
   shares = areas.map(area => area.share)
   expect shares.reversed().is_sorted()

@@ -193,14 +193,17 @@ fn figure(value: F64, places: Places) -> Text {
   rounded
 }
 
-// Only a plan is refused for the last two.
 pub type Reason =
   | unknown_orifice
   | return_above_inlet
   | orifice_too_wide
   | stale_guess
+  // Only a plan is refused for these.
   | no_repair_cost
   | two_repair_costs
+  // A survey or a plan is refused for these, but not a single trap.
+  | no_tag
+  | over_a_year
 
 pub data Refusal { tag: Text, reason: Reason }
 
@@ -213,6 +216,8 @@ pub Refusal is Shown {
       :stale_guess => "trap {@tag} has an orifice that was assumed for another connection"
       :no_repair_cost => "trap {@tag} has no repair cost"
       :two_repair_costs => "trap {@tag} has two different repair costs"
+      :no_tag => "a trap has no tag"
+      :over_a_year => "trap {@tag} has more hours than a year"
     }
   }
 }
@@ -328,12 +333,17 @@ pub type Survey {
   claim every _, area in @areas { is_at_most(area.loss, @total.loss) }
 
 // Estimates every trap, and totals them. It fails at the first trap that's refused, since totals
-// that left one out would understate the loss.
+// that left one out would understate the loss. If none is, it fails at the first record that would
+// get a trap miscounted.
 pub fn survey(traps: [Trap], plant: Plant) -> Survey fails Refusal {
-  claim fails == traps.any(trap => trap.refusal() is not none)
+  claim fails
+    == (traps.any(trap => trap.refusal() is not none) or not is_sound_before(traps.size, traps))
   claim if fails Refusal(refusal) {
-    traps.first_where(trap => trap.refusal() is not none) is some(first)
-      and is_refusal_of(refusal, first)
+    if traps.first_where(trap => trap.refusal() is not none) is some(first) {
+      is_refusal_of(refusal, first)
+    } else {
+      is_first_record_refusal(refusal, traps)
+    }
   }
 
   // No trap is counted for more than a year, and every trap has a tag to tell it from the others.
@@ -399,6 +409,7 @@ pub fn survey(traps: [Trap], plant: Plant) -> Survey fails Refusal {
     total = total.plus(found)
   }
 
+  check_records(traps)
   Survey { traps: estimates, areas, total }
 }
 

@@ -398,6 +398,11 @@ test "any estimate prints its flag, and prints zero only for no loss" (
   expect text.contains("cost 0.00") == (found.loss.cost == 0.0)
 }
 
+// Gives each record its own tag, so that each is a different trap.
+fn numbered(traps: [Trap]) -> List<Trap> {
+  List.filled_by(traps.size, at => Trap { ..traps[at], tag: "T-{at + 1}" })
+}
+
 test "an assumed orifice flags its own area and the total, and no other area" {
   traps = [
     Trap { ..blowing_trap(), area: "Dryers" },
@@ -406,7 +411,7 @@ test "an assumed orifice flags its own area and the total, and no other area" {
     Trap { ..blowing_trap(), area: "Boiler house" },
   ]
 
-  found = survey(traps, gas_fired)
+  found = survey(numbered(traps), gas_fired)
   one = estimate(blowing_trap(), gas_fired).loss
   expect found.traps.map(trap => trap.is_assumed) == [false, true, false, false]
   expect found.areas.keys() == ["Dryers", "Boiler house"]
@@ -418,7 +423,7 @@ test "an assumed orifice flags its own area and the total, and no other area" {
 test "areas are matched by their exact names, and kept in the order that they first appear" {
   names: List<Text> = ["Yard", "dryers", "Dryers", "Dryers ", ""]
   traps = (names + names.reversed()).map(area => Trap { ..blowing_trap(), area })
-  found = survey(traps, gas_fired)
+  found = survey(numbered(traps), gas_fired)
   expect found.areas.keys() == names
   expect found.areas.all((_, area) => area.loss == found.traps[0].loss * 2)
 }
@@ -492,7 +497,8 @@ test "a large survey of the costliest traps there can be still adds up" {
     orifice: Orifice.millimeters(1000.0),
   }
 
-  found = survey(List.filled_by(10_000, i => Trap { ..trap, area: "Line {i % 100}" }), plant)
+  traps = List.filled_by(10_000, i => Trap { ..trap, area: "Line {i % 100}" })
+  found = survey(numbered(traps), plant)
   one = estimate(trap, plant).loss
   expect found.traps.size == 10_000 and found.areas.size == 100
   expect is_near(found.total.loss.cost, 10_000.0 * one.cost)
@@ -506,7 +512,7 @@ test "totals match adding up each area's traps" (drawn: List<(Trap, Area, Orific
     .map(((trap, area, orifice)) => Trap { ..fitted(trap, orifice), area: area.name })
     .filter(trap => trap.refusal() is none)
 
-  found = survey(traps, plant)
+  found = survey(numbered(traps), plant)
   expect found.traps == traps.map(trap => estimate(trap, plant))
   expect found.total == plain_total(traps, plant)
   for area in Area.all {
@@ -549,7 +555,7 @@ test "no loss rises as the pressures close in, a pascal at a time" {
 }
 
 test "easing one trap's pressures lowers its area's total and the survey's, and no other" {
-  traps = [blowing_trap(), Trap { ..blowing_trap(), area: "Yard" }, blowing_trap()]
+  traps = numbered([blowing_trap(), Trap { ..blowing_trap(), area: "Yard" }, blowing_trap()])
   eased = Trap { ..traps[2], inlet: Pressure.bar_gauge(6.0), return_line: Pressure.bar_gauge(1.0) }
   before = survey(traps, gas_fired)
   after = survey([traps[0], traps[1], eased], gas_fired)
