@@ -107,6 +107,11 @@ test "a plan is refused for a trap's hours or a missing tag, before any repair c
   expect refusal_of([costed("")]) == no_tag and refusal_of([costed("  ")]) == no_tag
 }
 
+test "a plan is refused if one trap's seasons spell its tag or its area two ways" {
+  expect refusal_of([winter(), Trap { ..summer(), area: "Dryers " }]) == spelled_two_ways("D-1")
+  expect refusal_of([winter(), Trap { ..summer(), tag: "d-1" }]) == spelled_two_ways("d-1")
+}
+
 test "a plan counts a whole leap year for each trap" {
   expect plan([winter(), Trap { ..winter(), hours_per_year: 3784.0 }], gas_fired).repairs
       is [repair]

@@ -60,6 +60,10 @@ test "every share is 0 if the survey loses nothing" {
   expect areas.all(area => area.share == 0.0)
 }
 
+test "an area that's misspelled by a letter is listed apart" {
+  expect listed([blowing_in("Dryers"), blowing_in("Dryer")]).map(area => area.share) == [50.0, 50.0]
+}
+
 test "a survey of no traps lists nothing" { expect listed([]).is_empty() }
 
 test "an assumed orifice flags every area's share, but only its own area's total" {

@@ -475,9 +475,37 @@ test "a trap whose tag is empty or white space is refused in a survey, but not b
   expect trap.refusal() is none and printed(trap).ends_with("cost 7330.14")
 }
 
+fn named(tag: Str, area: Str) -> Trap { Trap { ..season(4000.0), tag, area } }
+
+fn spelled_two_ways(tag: Str) -> Text { "trap {tag} has a tag or area that's spelled two ways" }
+
+test "a survey is refused for an area that's spelled two ways" {
+  area = each("dryers", "Dryers ", " DRYERS\t", "Dryers\u{a0}")
+  expect survey_refusal([dryer_trap(), named("D-2", area)]) == spelled_two_ways("D-2")
+  expect survey_refusal([named("D-1", area), named("D-1", "Dryers")]) == spelled_two_ways("D-1")
+}
+
+test "a survey is refused for a tag that's spelled two ways in one area, but not in two" {
+  tag = each("d-1", " D-1")
+  expect survey_refusal([season(4000.0), named(tag, "Dryers")]) == spelled_two_ways(tag)
+  expect survey_refusal([season(4000.0), named(tag, "Presses")]) == "accepted"
+}
+
+test "names that differ in any other way don't clash" {
+  (a, b) = each(("Dryers", "Dryer"), ("Tank farm", "Tank  farm"), ("Étuve", "étuve"), ("[", "\{"))
+  expect survey([named("D-1", a), named("D-2", b)], gas_fired).areas.keys() == [a, b]
+  expect survey_refusal([named(a, "Dryers"), named(b, "Dryers")]) == "accepted"
+}
+
+test "a record is refused for having no tag before its spelling, and for that before its hours" {
+  expect survey_refusal([dryer_trap(), named("", "dryers")]) == no_tag
+  expect survey_refusal([dryer_trap(), named("d-1", "Dryers")]) == spelled_two_ways("d-1")
+  expect survey_refusal([dryer_trap(), named("D-1", "dryers")]) == spelled_two_ways("D-1")
+}
+
 test "a trap that can't be estimated is refused before any earlier record that's at fault" {
   unknown = Trap { ..dryer_trap(), tag: "Y", orifice: none }
-  second = Trap { ..dryer_trap(), tag: each("D-1", "") }
+  second = Trap { ..dryer_trap(), tag: each("D-1", "", "d-1") }
   expect survey_refusal([dryer_trap(), second, unknown]) == "trap Y has an orifice of unknown size"
 }
 
