@@ -99,6 +99,15 @@ pub fn plan(traps: [Trap], plant: Plant, budget: Money? = none) -> Plan fails Re
     every repair in result.repairs { hours_for(repair.tag, repair.area, traps) < 8785.0 }
   }
 
+  // No trap is paid for under two spellings.
+  claim if succeeds {
+    every a in result.repairs {
+      every b in result.repairs {
+        not names_clash(a.area, b.area) and not (a.area == b.area and names_clash(a.tag, b.tag))
+      }
+    }
+  }
+
   // A repair saves all of its records' live steam, and never more of anything than they lose.
   claim if succeeds and survey(traps, plant) returns found {
     every repair in result.repairs {

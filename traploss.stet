@@ -353,6 +353,13 @@ pub fn survey(traps: [Trap], plant: Plant) -> Survey fails Refusal {
 
   claim if succeeds { not traps.any(has_no_tag) }
 
+  // No area, and no trap in an area, is split between two spellings.
+  claim if succeeds {
+    every a in traps {
+      every b in traps { not records_clash(a, b) }
+    }
+  }
+
   claim if succeeds {
     result.traps.size == traps.size
       and every i, trap in traps { identical(result.traps[i], estimate(trap, plant)) }

@@ -515,6 +515,67 @@ test "a survey is otherwise refused at its first record that's at fault" {
   expect survey_refusal([dryer_trap(), untagged, dryer_trap()]) == no_tag
 }
 
+// A name is a word in some style, so two clash just if they have one word and different styles.
+// Most are plain, so that a drawn survey often gets a long way before it's refused.
+type Word = Int where 0 <= it <= 2
+type Style = Int where 0 <= it <= 40
+data Name { word: Word, style: Style }
+
+fn Name.written(self) -> Text {
+  word = ["line z", "line  z", "linez"][@word]
+  match @style {
+    21 => word.upper_ascii()
+    22 => word.replace("z", "Z")
+    23 => "{word} "
+    24 => "\t{word}\r\n"
+    25 => "\u{a0}{word.upper_ascii()}\u{2003}"
+    else => word
+  }
+}
+
+fn Name.clashes_with(self, other: Name) -> Bool {
+  @word == other.word and @written() != other.written()
+}
+
+type Quarters = Int where 0 <= it <= 4
+data Entry { tag: Name, area: Name, state: State, quarters: Quarters }
+
+// Four quarters come to 8785 hours, which is more than one record can have.
+fn Entry.hours(self) -> Hours {
+  if @quarters == 4 { 8784.0 } else { 2196.25 * F64(@quarters) }
+}
+
+test "any survey is refused at its first record that's spelled two ways or passes a year" (
+  entries: List<Entry>,
+) {
+  traps = entries.map(entry => Trap {
+    ..named(entry.tag.written(), entry.area.written()),
+    state: entry.state,
+    hours_per_year: entry.hours(),
+  })
+
+  expect survey_refusal(traps) == plain_refusal(entries)
+}
+
+fn plain_refusal(entries: [Entry]) -> Text {
+  for at, entry in entries {
+    tag = entry.tag.written()
+    nearby = entries[..at].filter(other => other.area.word == entry.area.word)
+    if nearby.any(
+      other => other.area.clashes_with(entry.area) or other.tag.clashes_with(entry.tag)
+    ) {
+      return spelled_two_ways(tag)
+    }
+
+    seasons = nearby.filter(other => other.tag.word == entry.tag.word)
+    if seasons.sum(other => other.hours()) + entry.hours() >= 8785.0 {
+      return "trap {tag} has more hours than a year"
+    }
+  }
+
+  "accepted"
+}
+
 test "a large survey of the costliest traps there can be still adds up" {
   plant = Plant { steam_kj_per_kg: 4000.0, boiler_efficiency: 0.01, fuel_price_per_gj: 1e15 }
   trap = Trap {
