@@ -18,7 +18,7 @@ None.
 12. A survey's list of shares has every area exactly once, with the total that the survey gives it.
 13. Every share is a number from 0 to 100, and none is larger than the one before it.
 14. A share rests on every trap in its survey, so it's flagged exactly when any of them has an assumed orifice, even one in another area.
-15. No accepted survey or plan counts a trap for 8785 hours or more.
+15. No accepted survey or plan counts a trap for 8785 hours or more, or holds names that clash.
 
 Each of these holds for drip and process traps alike.
 
@@ -27,8 +27,7 @@ Each of these holds for drip and process traps alike.
 - A trap whose inlet and return pressures are equal is accepted, and loses nothing.
 - Pressures are rounded to the nearest pascal. Gauge pressures are above a standard atmosphere.
 - A printed loss that's above zero, but would round to zero, is shown as "<1 kg", "<0.1 GJ" or "cost <0.01".
-- Areas are matched by their exact names, so "Dryers" and "dryers" are two areas.
-- Tags are matched exactly, as areas are.
+- A tag or an area is kept and printed just as it's written, with any white space at its ends. An area's name may be empty.
 - White space is whatever Unicode counts as such, so it includes tabs and no-break spaces, but not zero-width ones.
 - A trap's hours are added as floats, in survey order. So fractions that come to exactly 8785 on paper can fall short in the last digit, and pass.
 - A repair's saving that's above zero, but would round to zero, is shown as "<0.01", and such a payback as "<0.1".

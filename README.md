@@ -121,9 +121,10 @@ A survey gets the refusal of its first such trap. If there's none, it's refused 
 | Reason | When |
 |-|-|
 | `:no_tag` | Its tag is empty, or only white space. |
+| `:spelled_two_ways` | Its area clashes with an earlier area, or its tag with an earlier tag in its area. Two names clash if they differ, but only in the case of A to Z, or in white space at either end. |
 | `:over_a_year` | It takes one trap's hours to 8785 or more. That counts every record with its tag and area, in any state. |
 
-**A repeated record that fits in a year passes,** and counts twice, since it looks like another season of the same trap.
+**A repeated record that fits in a year passes,** and counts twice, since it looks like another season of the same trap. **Other misspellings pass too,** so "Dryer" and "Dryers" are two areas, and "D1" and "D-1" are two traps.
 
 A plan gets the refusal that its survey would. If there's none, it's refused at the first record that has one of these, which nothing but a plan checks.
 
@@ -186,7 +187,7 @@ These hold for every input and both duties, rounding included.
 - An accepted trap with an assumed orifice loses just what it would with a measured orifice of the nominal size for the connection that it records.
 - A trap that's just been given a nominal size is never refused for its orifice.
 - A trap is refused exactly when one of [the four reasons](#refusals) holds. A survey is refused exactly when one of its traps is, or one of its records is at fault. The refusal names the first such trap, or else the first such record, and its first reason.
-- No accepted survey or plan has a trap with no tag, or counts a trap for 8785 hours or more. The hours are added and rounded in the records' order.
+- No accepted survey or plan has a trap with no tag, holds names that clash, or counts a trap for 8785 hours or more. The hours are added and rounded in the records' order.
 
 **Shares**
 - Every area of a survey is listed exactly once, with the total that the survey gives it, and nothing else is listed.
@@ -220,6 +221,7 @@ Hours, repair costs, budgets and a plant's numbers are checked against their ran
 - That a year's steam is those flows × the hours × the state's share, and the nominal sizes themselves.
 - That a process trap loses 9/14 of a drip trap's live steam, and 12/7 of its flash steam.
 - That a connection's width is its DN number.
+- Which characters count as white space, and which letters' case is ignored. The proofs about tags and clashes use the same library calls for those as the code does.
 - The rest of printing: the figures, that a small loss, share, saving or payback isn't shown as zero, that an unflagged estimate, share or repair shows no flag, and the wording of refusals.
 - The ends of the range of steam heats, and that a heat of up to 3450 kJ/kg falls outside it if it's given in MJ/kg, Btu/lb or another usual unit. From 3489 kJ/kg up, a heat given in Btu/lb is in range, and passes.
 - That areas come in the order that they first appear, in a survey and in a plan. The order of equal areas in a list of shares rests on that.

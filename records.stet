@@ -5,7 +5,8 @@ part of traploss
 // A leap year has 8784 hours. The extra one lets seasons that were rounded add up to a year.
 const too_many_hours = 8785.0
 
-// Fails at the first record that has no tag, or takes its trap's hours past a year.
+// Fails at the first record that has no tag, spells a name another way than an earlier record did,
+// or takes its trap's hours past a year.
 fn check_records(traps: [Trap]) fails Refusal {
   claim succeeds == is_sound_before(traps.size, traps)
   claim if fails Refusal(refusal) { is_first_record_refusal(refusal, traps) }
@@ -13,9 +14,24 @@ fn check_records(traps: [Trap]) fails Refusal {
     every trap in traps { hours_for(trap.tag, trap.area, traps) < 8785.0 }
   }
 
+  // Each name as it was first spelled, by its plain form. A tag's key has its area too.
+  var areas = Map<Text, Text>(), tags = Map<(Text, Text), Text>()
   var hours = Map<(Text, Text), F64>()
   for at, trap in traps {
     invariant is_sound_before(at, traps)
+    invariant every each in traps[..at] {
+      areas.get(plain_form(each.area)) == each.area
+        and tags.get((plain_form(each.tag), each.area)) == each.tag
+    }
+
+    invariant every key, area in areas {
+      key == plain_form(area) and traps[..at].any(each => each.area == area)
+    }
+
+    invariant every key, tag in tags {
+      key.0 == plain_form(tag) and traps[..at].any(each => is_record_of(each, tag, key.1))
+    }
+
     invariant every tag: Text {
       every area: Text {
         identical(hours.get((tag, area)) else 0.0, hours_for(tag, area, traps[..at]))
@@ -25,17 +41,25 @@ fn check_records(traps: [Trap]) fails Refusal {
 
     if unicode.trim(trap.tag).is_empty() { fail Refusal { tag: trap.tag, reason: :no_tag } }
 
+    if areas.get_or_insert(plain_form(trap.area), trap.area) != trap.area
+        or tags.get_or_insert((plain_form(trap.tag), trap.area), trap.tag) != trap.tag {
+      fail Refusal { tag: trap.tag, reason: :spelled_two_ways }
+    }
+
     edit so_far = hours.get_or_insert((trap.tag, trap.area), 0.0)
     so_far += trap.hours_per_year
     if so_far >= too_many_hours { fail Refusal { tag: trap.tag, reason: :over_a_year } }
   }
 }
 
+fn plain_form(name: Str) -> Text { unicode.trim(name).lower_ascii() }
+
 // The claims above are written in these terms.
 
 // Says what's wrong with this record, given the records before it.
 spec fn record_fault(trap: Trap, earlier: [Trap]) -> Reason? {
   if has_no_tag(trap) { return :no_tag }
+  if any other in earlier { records_clash(trap, other) } { return :spelled_two_ways }
   if hours_for(trap.tag, trap.area, earlier) + trap.hours_per_year >= 8785.0 { return :over_a_year }
   none
 }

@@ -74,7 +74,7 @@ test "records with the same tag and area are one repair" {
 }
 
 test "records are two repairs unless both their tags and their areas match exactly" {
-  (tag, area) = each(("D-1", "Yard"), ("D-2", "Dryers"), ("d-1", "Dryers"), ("D-1D", "ryers"))
+  (tag, area) = each(("D-1", "Yard"), ("D-2", "Dryers"), ("D-1", "Dryer"), ("D-1D", "ryers"))
   other = Trap { ..summer(), tag, area, repair_cost: 450 }
   expect plan([winter(), other], gas_fired).repairs.map(repair => repair.cost) == [400, 450]
 }

@@ -203,6 +203,7 @@ pub type Reason =
   | two_repair_costs
   // A survey or a plan is refused for these, but not a single trap.
   | no_tag
+  | spelled_two_ways
   | over_a_year
 
 pub data Refusal { tag: Text, reason: Reason }
@@ -217,6 +218,7 @@ pub Refusal is Shown {
       :no_repair_cost => "trap {@tag} has no repair cost"
       :two_repair_costs => "trap {@tag} has two different repair costs"
       :no_tag => "a trap has no tag"
+      :spelled_two_ways => "trap {@tag} has a tag or area that's spelled two ways"
       :over_a_year => "trap {@tag} has more hours than a year"
     }
   }
@@ -334,7 +336,7 @@ pub type Survey {
 
 // Estimates every trap, and totals them. It fails at the first trap that's refused, since totals
 // that left one out would understate the loss. If none is, it fails at the first record that would
-// get a trap miscounted.
+// get a trap or an area miscounted.
 pub fn survey(traps: [Trap], plant: Plant) -> Survey fails Refusal {
   claim fails
     == (traps.any(trap => trap.refusal() is not none) or not is_sound_before(traps.size, traps))

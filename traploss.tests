@@ -420,8 +420,8 @@ test "an assumed orifice flags its own area and the total, and no other area" {
   expect found.total == Estimate { loss: one * 3, is_assumed: true }
 }
 
-test "areas are matched by their exact names, and kept in the order that they first appear" {
-  names: List<Text> = ["Yard", "dryers", "Dryers", "Dryers ", ""]
+test "areas keep their exact names, in the order that they first appear" {
+  names: List<Text> = ["Yard", "dryer", "Dryers", "Presses ", ""]
   traps = (names + names.reversed()).map(area => Trap { ..blowing_trap(), area })
   found = survey(numbered(traps), gas_fired)
   expect found.areas.keys() == names
