@@ -262,6 +262,20 @@ test "a chosen guess flags the chosen savings that include it, and the plan" {
   expect planned.is_assumed
 }
 
+// D-1, and a G that costs as much to repair.
+fn rivals(orifice: Orifice? = none) -> List<Trap> {
+  rival = Trap { ..guessed_in_tank_farm(), orifice, repair_cost: 400 }
+  [costed("D-1"), assume_nominal_orifice(rival)]
+}
+
+test "an area that loses the budget to a guess can be told from one that loses it to a fact" {
+  guessed = plan(rivals(), gas_fired, 400).areas["Dryers"]
+  known = plan(rivals(Orifice.millimeters(5.0)), gas_fired, 400).areas["Dryers"]
+  expect summary(guessed) == "spend 0, saving 0.00, deferred 5320.41, payback never"
+  expect summary(known) == summary(guessed)
+  expect known != guessed
+}
+
 fn flags(totals: Totals) -> (Bool, Bool) {
   (totals.saving.is_assumed, totals.deferred_saving.is_assumed)
 }
