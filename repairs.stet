@@ -49,6 +49,7 @@ pub type Totals {
   pub readonly spend: i128,  // With no budget, ten million repairs could overflow an Int.
   pub readonly saving: Estimate,
   pub readonly deferred_saving: Estimate,
+  pub readonly is_assumed: Bool,
 }
   claim @spend >= 0
 
@@ -56,16 +57,17 @@ pub type Totals {
 pub fn Totals.payback_months(self) -> Months? { payback(@spend, @saving) }
 
 fn Totals.zero() -> Totals {
-  Totals { spend: 0, saving: Estimate.zero(), deferred_saving: Estimate.zero() }
+  Totals { spend: 0, saving: Estimate.zero(), deferred_saving: Estimate.zero(), is_assumed: false }
 }
 
 fn Totals.plus(self, repair: Repair) -> Totals {
   proved require @spend <= 1 << 100
 
+  is_assumed = @is_assumed or repair.saving.is_assumed
   if repair.is_chosen {
-    Totals { ..self, spend: @spend + repair.cost, saving: @saving.plus(repair.saving) }
+    Totals { ..self, spend: @spend + repair.cost, saving: @saving.plus(repair.saving), is_assumed }
   } else {
-    Totals { ..self, deferred_saving: @deferred_saving.plus(repair.saving) }
+    Totals { ..self, deferred_saving: @deferred_saving.plus(repair.saving), is_assumed }
   }
 }
 
@@ -147,6 +149,15 @@ pub fn plan(traps: [Trap], plant: Plant, budget: Money? = none) -> Plan fails Re
 
   // No guess goes unflagged, and nothing else is flagged.
   claim if succeeds { result.is_assumed == traps.any(has_assumed_orifice) }
+  claim if succeeds { result.total.is_assumed == traps.any(has_assumed_orifice) }
+  claim if succeeds {
+    every name, area in result.areas {
+      area.is_assumed == traps.any(
+        trap => has_assumed_orifice(trap) and (trap.area == name or budget is not none)
+      )
+    }
+  }
+
   claim if succeeds {
     every repair in result.repairs {
       repair.saving.is_assumed == traps.any(

@@ -342,6 +342,34 @@ test "any plan matches one that's worked by hand" (
   }
 }
 
+// Any of these fits the DN15 connection that drawn records have.
+type TrueSize = F64 where 0.1 <= it <= 14.9
+
+test "measuring the guessed orifices changes no totals that weren't flagged" (
+  records: List<Record>,
+  costs: [Hundreds; 4],
+  measured_area: Area,
+  sizes: [TrueSize; 5],
+) {
+  // One area has no guess of its own, or every area would usually be flagged anyway.
+  traps = within_a_year(records.map(record => {
+    Record { ..record, is_guessed: record.is_guessed and record.area != measured_area }.trap(costs)
+  }))
+
+  var surveyed_again = copy traps
+  for at, edit trap in surveyed_again {
+    if trap.orifice?.is_assumed == true { trap.orifice = Orifice.millimeters(sizes[at % 5]) }
+  }
+
+  budgets: List<Money?> = [none, 0, 100, 300, 600, 1200, 2400]
+  for budget in budgets {
+    guessed = plan(traps, gas_fired, budget)
+    known = plan(surveyed_again, gas_fired, budget)
+    expect guessed.total.is_assumed or guessed.total == known.total
+    for name, area in guessed.areas { expect area.is_assumed or area == known.areas[name] }
+  }
+}
+
 // The plan as an auditor would make it, a group at a time.
 fn plain_plan(traps: [Trap], budget: Money?) -> List<Repair> {
   repairs = plain_repairs(traps)
@@ -399,6 +427,7 @@ fn plain_totals(repairs: [Repair]) -> Totals {
     spend: made.sum(repair => Int(repair.cost)),
     saving: plain_sum(made.map(repair => repair.saving)),
     deferred_saving: plain_sum(deferred.map(repair => repair.saving)),
+    is_assumed: repairs.any(repair => repair.saving.is_assumed),
   }
 }
 
