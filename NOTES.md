@@ -19,6 +19,7 @@ None.
 13. Every share is a number from 0 to 100, and none is larger than the one before it.
 14. A share rests on every trap in its survey, so it's flagged exactly when any of them has an assumed orifice, even one in another area.
 15. No accepted survey or plan counts a trap for 8785 hours or more, or holds names that clash.
+16. A plan's totals are flagged whenever an assumed orifice could have changed them.
 
 Each of these holds for drip and process traps alike.
 

@@ -102,7 +102,7 @@ A budget of none means no limit, so don't pass on what `Money.of` returns unchec
 |-|-|
 | `Plan` | `repairs`, the `Totals` of each of `areas` in survey order, their `total`, and `is_assumed`. That's set if any of its traps has an assumed orifice, even a deferred one, since a guess can change what's chosen. |
 | `Repair` | `tag`, `area`, the position of its `first_record`, `is_plugged`, `cost`, `saving`, `is_chosen` and `payback_months()`, which is none if it never pays back. The saving is an `Estimate`, and its flag is the repair's. |
-| `Totals` | The chosen repairs' `spend` (an i128), `saving` and joint `payback_months()`, and the others' `deferred_saving`. Each saving is flagged if it includes an assumed orifice. |
+| `Totals` | The chosen repairs' `spend` (an i128), `saving` and joint `payback_months()`, and the others' `deferred_saving`. Each saving is flagged if it includes an assumed orifice. The totals have their own `is_assumed` too. With a budget that's the plan's, since a guess in one area can take another's money. With none, it's set if one of the records that they cover has an assumed orifice. |
 
 ## Refusals
 A trap with several things wrong gets the first of these reasons.
@@ -148,10 +148,10 @@ limits src/main.stet
 ```
 
 ## Where the flag stops
-The flag is on an `Orifice`, an `Estimate`, an `AreaShare` and a `Plan`, and your program can't clear it. It isn't on the numbers inside them.
+The flag is on an `Orifice`, an `Estimate`, an `AreaShare`, a `Plan` and its `Totals`, and your program can't clear it. It isn't on the numbers inside them.
 - **An estimate's `loss` has no flag.** `"{found}"` prints "(orifice assumed)", but `"{found.loss}"` and `"{found.loss.cost}"` don't, and nor does a sum that you make of such numbers. Add with `plus`, and if you lay out your own report, put `is_assumed` in it.
 - **A `share` has no flag.** Show it with its entry's `is_assumed`, and not its total's, which misses a guess in another area.
-- **A payback, a spend and `is_chosen` have no flag.** Show a payback with its saving, and what was chosen with the plan's `is_assumed`.
+- **A payback, a spend and `is_chosen` have no flag.** Show a repair's payback with its saving, and what was chosen with the plan's `is_assumed`. Show any figure of a `Totals` with their own `is_assumed`, and not just their savings', which miss a guess that changed what's chosen.
 - **An assumed diameter can be entered again as a measured one.** `Orifice.millimeters(orifice.diameter)` has no flag, since the package can't tell where a number came from. So if you save a survey, save an assumed orifice as unknown, or it will come back as measured.
 - **The ban only stops calls of `assume_nominal_orifice`,** in the program that its `limits` line names. It doesn't stop anyone from typing in a guess, even one from the table above.
 
@@ -204,6 +204,7 @@ These hold for every input and both duties, rounding included.
 - Going by those paybacks, the repairs are in [the order above](#planning-repairs), and are chosen exactly as it says.
 - A plan has just its survey's areas. Each area's spend, saving and deferred saving are the sums of its own repairs, and the plan's are the sums of them all, rounded in the plan's order.
 - A repair, a total saving and a plan are each flagged exactly when they include an assumed orifice. A flagged repair prints with "(orifice assumed)".
+- With a budget, each area's totals and the overall totals are flagged exactly when the plan is. With none, they're flagged exactly when one of their own records has an assumed orifice.
 - If its survey is refused, a plan gets the same refusal. Otherwise it's refused exactly when a repair cost is missing, or differs between one trap's records. The refusal names the first such record, and that reason.
 
 **Readings**
@@ -225,6 +226,7 @@ Hours, repair costs, budgets and a plant's numbers are checked against their ran
 - The rest of printing: the figures, that a small loss, share, saving or payback isn't shown as zero, that an unflagged estimate, share or repair shows no flag, and the wording of refusals.
 - The ends of the range of steam heats, and that a heat of up to 3450 kJ/kg falls outside it if it's given in MJ/kg, Btu/lb or another usual unit. From 3489 kJ/kg up, a heat given in Btu/lb is in range, and passes.
 - That areas come in the order that they first appear, in a survey and in a plan. The order of equal areas in a list of shares rests on that.
+- That a plan's unflagged totals stay the same, whatever size its assumed orifices turn out to be.
 - That the unrounded shares add up to 100, to the last few digits, if the survey loses any energy.
 - That 100,000 traps are planned quickly. It takes about a tenth of a second, and test/large_plan.stet allows five. test/large_shares.stet does the same for a list of 100,000 areas.
 - That the ban stops a build, and that another program can't clear a flag, change what a guess was made for, change a survey, a share or a plan, add two `Loss` values with `+`, or reach the nominal table or the flows. The compiler enforces these, and test/ban.sh tries each.

@@ -49,6 +49,8 @@ pub type Totals {
   pub readonly spend: i128,  // With no budget, ten million repairs could overflow an Int.
   pub readonly saving: Estimate,
   pub readonly deferred_saving: Estimate,
+
+  // With a budget, a guess in any area sets this, since it can change what's chosen in the others.
   pub readonly is_assumed: Bool,
 }
   claim @spend >= 0
@@ -56,8 +58,8 @@ pub type Totals {
 // Returns the chosen repairs' joint payback, or none if they never pay back.
 pub fn Totals.payback_months(self) -> Months? { payback(@spend, @saving) }
 
-fn Totals.zero() -> Totals {
-  Totals { spend: 0, saving: Estimate.zero(), deferred_saving: Estimate.zero(), is_assumed: false }
+fn Totals.zero(is_assumed: Bool) -> Totals {
+  Totals { spend: 0, saving: Estimate.zero(), deferred_saving: Estimate.zero(), is_assumed }
 }
 
 fn Totals.plus(self, repair: Repair) -> Totals {
@@ -158,13 +160,7 @@ pub fn plan(traps: [Trap], plant: Plant, budget: Money? = none) -> Plan fails Re
     }
   }
 
-  claim if succeeds {
-    every repair in result.repairs {
-      repair.saving.is_assumed == traps.any(
-        trap => is_record_of(trap, repair.tag, repair.area) and has_assumed_orifice(trap)
-      )
-    }
-  }
+  claim if succeeds { has_flags_of(result.repairs, traps) }
 
   surveyed = survey(traps, plant)
   savings = savings_of(surveyed.traps, plant)
@@ -181,9 +177,12 @@ pub fn plan(traps: [Trap], plant: Plant, budget: Money? = none) -> Plan fails Re
   put_in_order(edit repairs)
   proof reordering_counts_once(gathered, repairs, traps)
   choose(edit repairs, budget)
+  proof guesses_reach_their_repairs(repairs, traps)
 
-  (areas, total) = total_up(repairs, surveyed.areas.keys())
-  Plan { repairs, areas, total, is_assumed: surveyed.total.is_assumed }
+  // Only a budget lets one area's guess change another's repairs.
+  is_assumed = surveyed.total.is_assumed
+  (areas, total) = total_up(repairs, surveyed.areas.keys(), is_assumed and budget is not none)
+  Plan { repairs, areas, total, is_assumed }
 }
 
 // A repaired trap still makes flash steam, so each record saves only its live steam.
@@ -285,22 +284,29 @@ fn choose(edit repairs: [Repair], budget: Money?) {
 }
 
 // Returns the totals of each of these areas, in their order, and of all the repairs.
-fn total_up(repairs: [Repair], names: [Text]) -> (Map<Text, Totals>, Totals) {
+fn total_up(repairs: [Repair], names: [Text], flags_all: Bool) -> (Map<Text, Totals>, Totals) {
   claim is_total_of(result.1, repairs)
   claim every name, area in result.0 {
     is_total_of(area, repairs.filter(repair => repair.area == name))
+  }
+
+  claim result.1.is_assumed == (flags_all or repairs.any(repair => repair.saving.is_assumed))
+  claim every name, area in result.0 {
+    area.is_assumed
+      == (flags_all or repairs.any(repair => repair.area == name and repair.saving.is_assumed))
   }
 
   claim every name: Text {
     result.0.has(name) == (names.has(name) or repairs.any(repair => repair.area == name))
   }
 
-  var areas = Map<Text, Totals>(), total = Totals.zero()
+  zero = Totals.zero(is_assumed: flags_all)
+  var areas = Map<Text, Totals>(), total = zero
   for at, name in names {
     invariant every other: Text { areas.has(other) == names[..at].has(other) }
-    invariant every _, area in areas { identical(area, Totals.zero()) }
+    invariant every _, area in areas { identical(area, zero) }
 
-    areas[name] = Totals.zero()
+    areas[name] = zero
   }
 
   for at, repair in repairs {
@@ -308,17 +314,20 @@ fn total_up(repairs: [Repair], names: [Text]) -> (Map<Text, Totals>, Totals) {
     invariant every _, area in areas { area.spend <= total.spend }
     invariant is_total_of(total, repairs[..at])
     invariant every name: Text {
-      is_total_of(
-        areas.get(name) else Totals.zero(),
-        repairs[..at].filter(each => each.area == name),
-      )
+      is_total_of(areas.get(name) else zero, repairs[..at].filter(each => each.area == name))
+    }
+
+    invariant total.is_assumed == (flags_all or repairs[..at].any(each => each.saving.is_assumed))
+    invariant every name: Text {
+      (areas.get(name) else zero).is_assumed
+        == (flags_all or repairs[..at].any(each => each.area == name and each.saving.is_assumed))
     }
 
     invariant every name: Text {
       areas.has(name) == (names.has(name) or repairs[..at].any(each => each.area == name))
     }
 
-    edit area = areas.get_or_insert(repair.area, Totals.zero())
+    edit area = areas.get_or_insert(repair.area, zero)
     area = area.plus(repair)
     total = total.plus(repair)
   }
@@ -329,6 +338,16 @@ fn total_up(repairs: [Repair], names: [Text]) -> (Map<Text, Totals>, Totals) {
 proof fn reordering_counts_once(before: [Repair], after: [Repair], traps: [Trap]) {
   require is_permutation(after, before), counts_each_once(before, traps)
   claim counts_each_once(after, traps)
+}
+
+// The repairs of a plan or of an area include a guess just when its records do.
+proof fn guesses_reach_their_repairs(repairs: [Repair], traps: [Trap]) {
+  require counts_each_once(repairs, traps), has_flags_of(repairs, traps)
+  claim repairs.any(repair => repair.saving.is_assumed) == traps.any(has_assumed_orifice)
+  claim every name: Text {
+    repairs.any(repair => repair.area == name and repair.saving.is_assumed)
+      == traps.any(trap => trap.area == name and has_assumed_orifice(trap))
+  }
 }
 
 proof fn plus_live_parts(
@@ -415,6 +434,14 @@ spec fn describes_its_records(repair: Repair, traps: [Trap]) -> Bool {
     })
     and repair.is_plugged
       == traps.any(trap => is_record_of(trap, repair.tag, repair.area) and trap.state is :plugged)
+}
+
+spec fn has_flags_of(repairs: [Repair], traps: [Trap]) -> Bool {
+  every repair in repairs {
+    repair.saving.is_assumed == traps.any(
+      trap => is_record_of(trap, repair.tag, repair.area) and has_assumed_orifice(trap)
+    )
+  }
 }
 
 spec fn is_gathered_from(

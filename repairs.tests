@@ -273,7 +273,32 @@ test "an area that loses the budget to a guess can be told from one that loses i
   known = plan(rivals(Orifice.millimeters(5.0)), gas_fired, 400).areas["Dryers"]
   expect summary(guessed) == "spend 0, saving 0.00, deferred 5320.41, payback never"
   expect summary(known) == summary(guessed)
-  expect known != guessed
+  expect guessed.is_assumed and not known.is_assumed
+}
+
+// The flags of Dryers' totals, Tank farm's and the whole plan's.
+fn totals_flags(planned: Plan) -> List<Bool> {
+  (planned.areas.values() + [planned.total]).map(totals => totals.is_assumed)
+}
+
+test "with a budget, a guess flags all the totals, but no saving or repair that leaves it out" {
+  planned = plan(rivals(), gas_fired, 400)
+  expect chosen(planned) == "G" and cost_of(planned.total.saving) == "14778.90"
+  expect totals_flags(planned) == [true, true, true]
+  expect flags(planned.areas["Dryers"]) == (false, false)
+  expect planned.repairs.map(repair => repair.saving.is_assumed) == [true, false]
+  expect totals_flags(plan(rivals(), gas_fired, each(0, 1_000_000))) == [true, true, true]
+}
+
+test "with no budget, a guess flags only the totals that cover it" {
+  planned = plan(rivals(), gas_fired)
+  expect chosen(planned) == "G D-1" and totals_flags(planned) == [false, true, true]
+}
+
+test "a plan with a budget and no guess has nothing flagged" {
+  planned = plan(rivals(Orifice.millimeters(2.0)), gas_fired, 400)
+  expect chosen(planned) == "D-1" and planned.areas["Dryers"].spend == 400
+  expect totals_flags(planned) == [false, false, false] and not planned.is_assumed
 }
 
 fn flags(totals: Totals) -> (Bool, Bool) {
@@ -331,14 +356,15 @@ test "any plan matches one that's worked by hand" (
 
   expected = plain_plan(traps, budget)
   expect planned.repairs == expected
-  expect planned.total == plain_totals(expected)
+  expect planned.total == plain_totals(expected, traps)
   expect planned.is_assumed == traps.any(trap => trap.orifice?.is_assumed == true)
 
   var names = List<Text>()
   for trap in traps { names.push_unique(trap.area) }
   expect planned.areas.keys() == names
   for name, area in planned.areas {
-    expect area == plain_totals(expected.filter(repair => repair.area == name))
+    deciding = traps.filter(trap => budget is not none or trap.area == name)
+    expect area == plain_totals(expected.filter(repair => repair.area == name), deciding)
   }
 }
 
@@ -420,14 +446,15 @@ fn plain_saving(trap: Trap) -> Estimate {
   Estimate { loss, is_assumed: trap.orifice?.is_assumed == true }
 }
 
-fn plain_totals(repairs: [Repair]) -> Totals {
+// `deciding` is the records that have a say in these repairs.
+fn plain_totals(repairs: [Repair], deciding: [Trap]) -> Totals {
   made = repairs.filter(repair => repair.is_chosen)
   deferred = repairs.filter(repair => not repair.is_chosen)
   Totals {
     spend: made.sum(repair => Int(repair.cost)),
     saving: plain_sum(made.map(repair => repair.saving)),
     deferred_saving: plain_sum(deferred.map(repair => repair.saving)),
-    is_assumed: repairs.any(repair => repair.saving.is_assumed),
+    is_assumed: deciding.any(trap => trap.orifice?.is_assumed == true),
   }
 }
 

@@ -97,6 +97,7 @@ is_private "$costed" "$plan" "$repair" 'repair.saving = traploss.Estimate.zero()
 is_private "$costed" "$plan" "$repair" 'repair.is_chosen = false'
 is_private "$costed" "$plan" "$total" 'total.saving = traploss.Estimate.zero()'
 is_private "$costed" "$plan" "$total" 'total.deferred_saving = traploss.Estimate.zero()'
+is_private "$costed" "$plan" "$total" 'total.is_assumed = false'
 
 # A repair cost or a budget that's out of range panics, and doesn't pass for none.
 for line in 'trap.repair_cost = number' '_ = traploss.plan([], plant, number)'; do
