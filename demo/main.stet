@@ -48,8 +48,7 @@ fn print_report(traps: [Trap]) {
 
 fn print_plan(traps: [Trap]) {
   plan = traploss.plan(traps, mill, budget)
-  flag = if plan.is_assumed { " (orifice assumed)" } else { "" }
-  Console.print("Plan for a budget of {budget}{flag}")
+  Console.print("Plan for a budget of {budget}{flag(plan.is_assumed)}")
   for repair in plan.repairs {
     Console.print("{if repair.is_chosen { "Chosen" } else { "Deferred" }} {repair}")
   }
@@ -58,15 +57,20 @@ fn print_plan(traps: [Trap]) {
   print_totals("Whole mill", plan.total)
 }
 
-// The payback has no flag of its own, so it shares a line with the saving that it comes from.
+// A guess in another area can change any of these figures, so each line has the totals' own flag.
 fn print_totals(name: Str, totals: Totals) {
   payback = match totals.payback_months() {
     some(months) => "pays back in {months.to_fixed(1)} months"
     none => "never pays back"
   }
 
-  Console.print("{name}: spends {totals.spend}, {payback}, saves {totals.saving}")
-  Console.print("{name}: defers {totals.deferred_saving}")
+  label = "{name}{flag(totals.is_assumed)}"
+  Console.print("{label}: spends {totals.spend}, {payback}, saves {totals.saving}")
+  Console.print("{label}: defers {totals.deferred_saving}")
+}
+
+fn flag(is_assumed: Bool) -> Str {
+  if is_assumed { " (orifice assumed)" } else { "" }
 }
 
 fn main() {

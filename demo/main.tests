@@ -21,11 +21,11 @@ test "the mill is refused at first, and then reported and planned with its flags
     "Chosen D-1: repair 400, saves 5320.41 a year, pays back in 0.9 months",
     "Deferred T-2: repair 250, saves 1028.35 a year, pays back in 2.9 months (orifice assumed)",
     "Chosen T-1: repair 150, saves 414.65 a year, pays back in 4.3 months",
-    "Dryers: spends 800, pays back in 1.8 months, saves 157642 kg live, 0 kg flash, 425.6 GJ, cost 5320.41",
-    "Dryers: defers 0 kg live, 0 kg flash, 0.0 GJ, cost 0.00",
-    "Tank farm: spends 150, pays back in 4.3 months, saves 12286 kg live, 0 kg flash, 33.2 GJ, cost 414.65",
-    "Tank farm: defers 30470 kg live, 0 kg flash, 82.3 GJ, cost 1028.35 (orifice assumed)",
-    "Whole mill: spends 950, pays back in 2.0 months, saves 169928 kg live, 0 kg flash, 458.8 GJ, cost 5735.06",
-    "Whole mill: defers 30470 kg live, 0 kg flash, 82.3 GJ, cost 1028.35 (orifice assumed)",
+    "Dryers (orifice assumed): spends 800, pays back in 1.8 months, saves 157642 kg live, 0 kg flash, 425.6 GJ, cost 5320.41",
+    "Dryers (orifice assumed): defers 0 kg live, 0 kg flash, 0.0 GJ, cost 0.00",
+    "Tank farm (orifice assumed): spends 150, pays back in 4.3 months, saves 12286 kg live, 0 kg flash, 33.2 GJ, cost 414.65",
+    "Tank farm (orifice assumed): defers 30470 kg live, 0 kg flash, 82.3 GJ, cost 1028.35 (orifice assumed)",
+    "Whole mill (orifice assumed): spends 950, pays back in 2.0 months, saves 169928 kg live, 0 kg flash, 458.8 GJ, cost 5735.06",
+    "Whole mill (orifice assumed): defers 30470 kg live, 0 kg flash, 82.3 GJ, cost 1028.35 (orifice assumed)",
   ]
 }
