@@ -216,6 +216,31 @@ test "a budget of nothing covers a free repair, unless it never pays back" {
   expect chosen(plan(traps, gas_fired, 0)) == "P F"
 }
 
+fn plugged_for(hours_per_year: Hours) -> Trap {
+  Trap { ..costed("P", 450), state: :plugged, hours_per_year }
+}
+
+test "a plugged trap with no hours doesn't count as plugged, and is deferred" {
+  budget: Money? = each(some(Money(450)), none)
+  planned = plan([plugged_for(each(0.0, -0.0)), costed("D-1")], gas_fired, budget)
+  expect tags(planned.repairs) == "D-1 P" and chosen(planned) == "D-1"
+  expect not planned.repairs[1].is_plugged
+  expect planned.total.spend == 400 and cost_of(planned.total.saving) == "5320.41"
+}
+
+test "a plugged season with no hours doesn't move a trap up" {
+  traps = [Trap { ..summer(), state: :plugged, hours_per_year: 0.0 }, winter(), costed("C")]
+  expect tags(plan(traps, gas_fired).repairs) == "C D-1"
+}
+
+test "a plugged trap with any hours comes first, so a larger budget can save less" {
+  traps = [plugged_for(each(1.0, 5e-324)), costed("D-1")]
+  planned = plan(traps, gas_fired, 450)
+  expect tags(planned.repairs) == "P D-1" and chosen(planned) == "P"
+  expect planned.total.spend == 450 and cost_of(planned.total.saving) == "0.00"
+  expect cost_of(plan(traps, gas_fired, 449).total.saving) == "5320.41"
+}
+
 fn summary(totals: Totals) -> Text {
   months = totals.payback_months()?.to_fixed(1) else "never"
   savings = "saving {cost_of(totals.saving)}, deferred {cost_of(totals.deferred_saving)}"
