@@ -133,6 +133,13 @@ pub fn plan(traps: [Trap], plant: Plant, budget: Money? = none) -> Plan fails Re
     is_in_order(result.repairs) and follows_budget(result.repairs, budget)
   }
 
+  // Nothing is spent on a trap that's out of service all year.
+  claim if succeeds {
+    every repair in result.repairs {
+      if repair.is_chosen { is_in_service(repair.tag, repair.area, traps) }
+    }
+  }
+
   // It never spends more than its budget.
   claim if succeeds and budget is some(limit) { spend_of(result.repairs) <= limit }
 
@@ -389,6 +396,10 @@ proof fn sum_of_live_parts(
 
 spec fn is_record_of(trap: Trap, tag: Text, area: Text) -> Bool {
   trap.tag == tag and trap.area == area
+}
+
+spec fn is_in_service(tag: Text, area: Text, traps: [Trap]) -> Bool {
+  traps.any(trap => is_record_of(trap, tag, area) and trap.hours_per_year > 0.0)
 }
 
 // Every record has a repair, and none has two.
