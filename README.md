@@ -90,11 +90,11 @@ Spends 450, and saves 39410 kg live, 0 kg flash, 106.4 GJ, cost 1330.10
 Records with the same tag and area are one trap, recorded for several seasons. They make one repair, which is paid for once, and whose place in the survey is its first record's. Its **saving** is their live steam alone, with that steam's energy and cost, since a repaired trap still makes flash steam. Its **payback** in months is 12 × the repair cost ÷ the saving's cost. It never pays back if that cost is zero, or the payback is over 1200 months.
 
 A plan lists every repair, in this order:
-1. Traps with any plugged record, in survey order, since they flood equipment whatever they save.
+1. Traps with a plugged record of more than zero hours, in survey order, since they flood equipment whatever they save. Only these have `is_plugged` set.
 2. Those that pay back, shortest unrounded payback first. Ties go to the larger saving, and then to survey order.
 3. The rest, in survey order. These are always deferred.
 
-Going down the first two groups, it chooses each repair that costs no more than what's left of the budget. It defers one that costs more, and goes on. With no budget, it chooses them all. **Another set of repairs may save more** for the same budget, as D-1 alone would above.
+Going down the first two groups, it chooses each repair that costs no more than what's left of the budget. It defers one that costs more, and goes on. With no budget, it chooses them all. **Another set of repairs may save more** for the same budget, as D-1 alone would above. **A larger budget can save less,** too. With D-1 and a plugged trap whose repair costs 450, a budget of 449 repairs D-1, and one of 450 saves nothing.
 
 A budget of none means no limit, so don't pass on what `Money.of` returns unchecked. Write `budget = Money.of(number) else fail …`.
 
@@ -198,6 +198,7 @@ These hold for every input and both duties, rounding included.
 
 **Plans**
 - A plan never spends more than its budget.
+- It never chooses a trap whose records all have zero hours.
 - Every record counts in exactly one repair, and every repair has its records' cost and its first record's place.
 - A repair saves all of its records' live steam, with the energy and cost of that steam, and no flash steam. No part of that is more than they lose.
 - A payback is from 0 to 1200 months, or none. It's 12 × a spend ÷ a saving's cost, wherever that's in this range. That a repair or a total uses the right spend and saving is only tested.

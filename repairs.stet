@@ -7,7 +7,7 @@ pub type Repair {
   pub readonly tag: Text,
   pub readonly area: Text,
   pub readonly first_record: Size,  // Its position in the survey.
-  pub readonly is_plugged: Bool,    // In any of its records.
+  pub readonly is_plugged: Bool,    // For some hours, in any of its records.
   pub readonly cost: Money,
   pub readonly saving: Estimate,  // Its flag is the repair's.
   pub readonly is_chosen: Bool,   // It's deferred otherwise.
@@ -178,6 +178,12 @@ pub fn plan(traps: [Trap], plant: Plant, budget: Money? = none) -> Plan fails Re
     sum_of_live_parts(repair.tag, repair.area, traps, savings, surveyed.traps)
   }
 
+  prove every repair in repairs {
+    is_in_service(repair.tag, repair.area, traps) or repair.saving.loss.cost == 0.0
+  } by {
+    idle_traps_lose_nothing(repair.tag, repair.area, traps, surveyed.traps)
+  }
+
   // These steps keep the search short, which matters to an importer, who gets no saved proofs.
   prove counts_each_once(repairs, traps)
   spec gathered = repairs
@@ -246,7 +252,9 @@ fn gather_repairs(traps: [Trap], savings: [Estimate]) -> Map<(Text, Text), Repai
     })
 
     if repair.cost != cost { fail Refusal { tag: trap.tag, reason: :two_repair_costs } }
-    if trap.state is :plugged { repair.is_plugged = true }
+
+    // A trap that's out of service floods nothing.
+    if trap.state is :plugged and trap.hours_per_year > 0.0 { repair.is_plugged = true }
     repair.saving = repair.saving.plus(savings[at])
   }
 
@@ -392,6 +400,19 @@ proof fn sum_of_live_parts(
   }
 }
 
+proof fn idle_traps_lose_nothing(tag: Text, area: Text, traps: [Trap], losses: [Estimate]) {
+  require losses.size <= traps.size,
+    every i in 0..losses.size {
+      if traps[i].hours_per_year == 0.0 { is_nothing(losses[i].loss) }
+    }
+
+  claim is_in_service(tag, area, traps) or is_nothing(sum_for(tag, area, traps, losses).loss)
+
+  if losses.size > 0 {
+    idle_traps_lose_nothing(tag, area, traps, losses[..losses.size - 1])
+  }
+}
+
 // The claims above are written in these terms.
 
 spec fn is_record_of(trap: Trap, tag: Text, area: Text) -> Bool {
@@ -444,8 +465,10 @@ spec fn describes_its_records(repair: Repair, traps: [Trap]) -> Bool {
       }
     })
     and repair.is_plugged
-      == traps.any(trap => is_record_of(trap, repair.tag, repair.area) and trap.state is :plugged)
+      == traps.any(trap => is_record_of(trap, repair.tag, repair.area) and is_flooding(trap))
 }
+
+spec fn is_flooding(trap: Trap) -> Bool { trap.state is :plugged and trap.hours_per_year > 0.0 }
 
 spec fn has_flags_of(repairs: [Repair], traps: [Trap]) -> Bool {
   every repair in repairs {

@@ -454,7 +454,7 @@ fn plain_repairs(traps: [Trap]) -> List<Repair> {
       tag: trap.tag,
       area: trap.area,
       first_record: at,
-      is_plugged: records.any(record => record.state is :plugged),
+      is_plugged: records.any(record => record.state is :plugged and record.hours_per_year != 0.0),
       cost: trap.repair_cost else panic("every drawn record has a cost"),
       saving: plain_sum(records.map(plain_saving)),
       is_chosen: false,

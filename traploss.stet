@@ -268,6 +268,7 @@ pub fn estimate(trap: Trap, plant: Plant) -> Estimate fails Refusal {
   }
 
   claim if succeeds and trap.state is :plugged { is_nothing(result.loss) }
+  claim if succeeds and trap.hours_per_year == 0.0 { is_nothing(result.loss) }
   claim if succeeds { is_sane(result.loss) }
 
   // Nothing is ever lost through an orifice that couldn't be inside its pipe.
