@@ -241,6 +241,15 @@ test "a plugged trap with any hours comes first, so a larger budget can save les
   expect cost_of(plan(traps, gas_fired, 449).total.saving) == "5320.41"
 }
 
+test "paybacks that are equal on paper go by the larger saving, and an hour more breaks the tie" {
+  (hours_per_year, order, first, saved) =
+    each((1500.0, "L S", "L", "5320.41"), (1501.0, "S L", "S", "998.24"))
+  traps: List<Trap> = [Trap { ..costed("S", 75), hours_per_year }, costed("L")]
+  planned = plan(each(traps, traps.reversed()), gas_fired, 400)
+  expect tags(planned.repairs) == order and chosen(planned) == first
+  expect cost_of(planned.total.saving) == saved
+}
+
 fn summary(totals: Totals) -> Text {
   months = totals.payback_months()?.to_fixed(1) else "never"
   savings = "saving {cost_of(totals.saving)}, deferred {cost_of(totals.deferred_saving)}"
