@@ -498,6 +498,32 @@ fn plain_sum(savings: [Estimate]) -> Estimate {
   Estimate { loss, is_assumed: savings.any(saving => saving.is_assumed) }
 }
 
+type Multiple = Int where 1 <= it <= 16
+type HoursStep = Int where 1 <= it <= 549
+
+// A repair whose hours and cost are both scaled pays back just as soon, on paper. All of these do
+// pay back, since an hour saves over 0.40 and costs at most 12.
+test "any repairs whose paybacks are equal on paper go by the larger saving" (
+  multiples: List<Multiple>,
+  hours: HoursStep,
+  cost: Hundreds,
+  duty: Duty,
+) {
+  traps = multiples.map(multiple => Trap {
+    ..costed("T", multiple * cost),
+    hours_per_year: F64(multiple * hours),
+    duty,
+  })
+
+  repairs = plan(numbered(traps), gas_fired).repairs
+  months = repairs.map(repair => repair.payback_months()?.to_fixed(6))
+
+  // They needn't tie if they fall on either side of a rounding step.
+  if months.all(rounded => rounded == months[0]) {
+    expect repairs.map(repair => (-multiples[repair.first_record], repair.first_record)).is_sorted()
+  }
+}
+
 test "any repair saves no more than its records lose, at any plant" (
   drawn: List<(Trap, Orifice)>,
   repair_cost: Money,
