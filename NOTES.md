@@ -33,7 +33,7 @@ Each of these holds for drip and process traps alike.
 - A trap's hours are added as floats, in survey order. So fractions that come to exactly 8785 on paper can fall short in the last digit, and pass.
 - A repair's saving that's above zero, but would round to zero, is shown as "<0.01", and such a payback as "<0.1".
 - The "larger saving" that breaks a tie is the one with the larger cost, and not the one with more steam.
-- Paybacks tie only if they're equal as computed. Two that are equal on paper can differ in their last digit, and then the shorter goes first.
+- Paybacks are rounded only to order them, with a half going up. Whether a repair pays back within 1200 months goes by its unrounded payback.
 - A free repair that saves anything pays back in 0.0 months. One that saves nothing never pays back, so it's deferred unless it counts as plugged.
 - A joint payback is 12 × the spend ÷ the chosen saving's cost, and never pays back by the same rule as a repair's.
 - Rule 2 is about losses. A plan's chosen or deferred saving can rise when a pressure difference falls, since that can change what's chosen.

@@ -91,7 +91,7 @@ Records with the same tag and area are one trap, recorded for several seasons. T
 
 A plan lists every repair, in this order:
 1. Traps with a plugged record of more than zero hours, in survey order, since they flood equipment whatever they save. Only these have `is_plugged` set.
-2. Those that pay back, shortest unrounded payback first. Ties go to the larger saving, and then to survey order.
+2. Those that pay back, shortest payback first, rounded to the nearest millionth of a month. Ties go to the larger saving, and then to survey order. Two paybacks on either side of a rounding step don't tie, however close they are.
 3. The rest, in survey order. These are always deferred.
 
 Going down the first two groups, it chooses each repair that costs no more than what's left of the budget. It defers one that costs more, and goes on. With no budget, it chooses them all. **Another set of repairs may save more** for the same budget, as D-1 alone would above. **A larger budget can save less,** too. With D-1 and a plugged trap whose repair costs 450, a budget of 449 repairs D-1, and one of 450 saves nothing.
@@ -101,7 +101,7 @@ A budget of none means no limit, so don't pass on what `Money.of` returns unchec
 | Type | What it holds |
 |-|-|
 | `Plan` | `repairs`, the `Totals` of each of `areas` in survey order, their `total`, and `is_assumed`. That's set if any of its traps has an assumed orifice, even a deferred one, since a guess can change what's chosen. |
-| `Repair` | `tag`, `area`, the position of its `first_record`, `is_plugged`, `cost`, `saving`, `is_chosen` and `payback_months()`, which is none if it never pays back. The saving is an `Estimate`, and its flag is the repair's. |
+| `Repair` | `tag`, `area`, the position of its `first_record`, `is_plugged`, `cost`, `saving`, `is_chosen` and `payback_months()`, which is unrounded, or none if it never pays back. The saving is an `Estimate`, and its flag is the repair's. |
 | `Totals` | The chosen repairs' `spend` (an i128), `saving` and joint `payback_months()`, and the others' `deferred_saving`. Each saving is flagged if it includes an assumed orifice. The totals have their own `is_assumed` too. With a budget that's the plan's, since a guess in one area can take another's money. With none, it's set if one of the records that they cover has an assumed orifice. |
 
 ## Refusals
@@ -170,7 +170,7 @@ P₁ and P₂ are the absolute inlet and return pressures. The steam is taken to
 ## What's proved
 These hold for every input and both duties, rounding included.
 
-**Two figures tie only if they're exactly equal as computed.** Paybacks, or areas' energies, that are equal on paper can differ by a rounding error, which then settles their order. So a plan with a budget may choose the one of two such repairs that saves less.
+**Paybacks tie if they round to the same millionth of a month, and other figures only if they're exactly equal as computed.** Savings, or areas' energies, that are equal on paper can differ by a rounding error, which then settles their order. So can paybacks that fall right on a rounding step.
 
 **Losses**
 - A plugged trap's steam, energy and cost are all zero.
@@ -228,6 +228,7 @@ Hours, repair costs, budgets and a plant's numbers are checked against their ran
 - The ends of the range of steam heats, and that a heat of up to 3450 kJ/kg falls outside it if it's given in MJ/kg, Btu/lb or another usual unit. From 3489 kJ/kg up, a heat given in Btu/lb is in range, and passes.
 - That areas come in the order that they first appear, in a survey and in a plan. The order of equal areas in a list of shares rests on that.
 - That a plan's unflagged totals stay the same, whatever size its assumed orifices turn out to be.
+- That paybacks which are equal on paper tie, away from a rounding step.
 - That the unrounded shares add up to 100, to the last few digits, if the survey loses any energy.
 - That 100,000 traps are planned quickly. It takes about a tenth of a second, and test/large_plan.stet allows five. test/large_shares.stet does the same for a list of 100,000 areas.
 - That the ban stops a build, and that another program can't clear a flag, change what a guess was made for, change a survey, a share or a plan, add two `Loss` values with `+`, or reach the nominal table or the flows. The compiler enforces these, and test/ban.sh tries each.

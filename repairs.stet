@@ -274,7 +274,10 @@ fn put_in_order(edit repairs: [Repair]) {
 fn Repair.rank(self) -> (Int, F64, F64, Size) {
   if @is_plugged { return (1, 0.0, 0.0, @first_record) }
   months = @payback_months() else return (3, 0.0, 0.0, @first_record)
-  (2, months, -@saving.loss.cost, @first_record)
+
+  // In millionths of a month, so that a rounding error doesn't part paybacks that are equal on
+  // paper.
+  (2, (months * 1e6).round(), -@saving.loss.cost, @first_record)
 }
 
 // Going down the list, chooses each repair that's worth making and fits what's left of the budget.
@@ -506,7 +509,8 @@ spec fn belongs_before(a: Repair, b: Repair) -> Bool {
   if a.is_plugged or b.is_plugged { return a.is_plugged and (is_earlier or not b.is_plugged) }
   a_months = a.payback_months() else return b.payback_months() is none and is_earlier
   b_months = b.payback_months() else return true
-  if a_months != b_months { return a_months < b_months }
+  (a_steps, b_steps) = ((a_months * 1_000_000.0).round(), (b_months * 1_000_000.0).round())
+  if a_steps != b_steps { return a_steps < b_steps }
   if a.saving.loss.cost != b.saving.loss.cost { return a.saving.loss.cost > b.saving.loss.cost }
   is_earlier
 }

@@ -152,7 +152,7 @@ fn mixed_survey() -> List<Trap> {
   ]
 }
 
-test "plugged traps come first, then the shortest unrounded paybacks, and then the rest" {
+test "plugged traps come first, then the shortest paybacks, and then the rest" {
   repairs = plan(mixed_survey(), gas_fired).repairs
   expect tags(repairs) == "P C B A N"
   expect repairs[2..4].all(repair => "{repair}".ends_with("pays back in 1.4 months"))
@@ -248,6 +248,26 @@ test "paybacks that are equal on paper go by the larger saving, and an hour more
   planned = plan(each(traps, traps.reversed()), gas_fired, 400)
   expect tags(planned.repairs) == order and chosen(planned) == first
   expect cost_of(planned.total.saving) == saved
+}
+
+// A trap whose repair pays back in this many months. Its saving goes by its repair cost.
+fn paying_in(tag: Str, repair_cost: Money, months: F64) -> Trap {
+  trap = costed(tag, repair_cost)
+  Trap { ..trap, hours_per_year: 8000.0 * plain_payback(repair_of(trap)) / months }
+}
+
+test "paybacks tie if they round to the same millionth of a month, and are read unrounded" {
+  (sooner, later, order) = each(
+    (0.999_999_51, 1.000_000_49, "L S"),
+    (1.000_000_49, 1.000_000_51, "S L"),
+    (0.999_999_49, 0.999_999_51, "S L"),
+  )
+
+  repairs = plan([paying_in("S", 75, sooner), paying_in("L", 400, later)], gas_fired).repairs
+  expect tags(repairs) == order
+  for repair in repairs {
+    expect agrees(try repair.payback_months(), if repair.tag == "S" { sooner } else { later })
+  }
 }
 
 fn summary(totals: Totals) -> Text {
@@ -437,7 +457,7 @@ fn plain_plan(traps: [Trap], budget: Money?) -> List<Repair> {
   paying = open
     .filter(repair => plain_payback(repair) <= 1200.0)
     .sorted_by(repair => -repair.saving.loss.cost)
-    .sorted_by(plain_payback)
+    .sorted_by(repair => plain_payback(repair).to_fixed(6).pad_start(11))
 
   var planned = List<Repair>(), spent = 0
   for repair in repairs.filter(repair => repair.is_plugged) + paying {
