@@ -189,7 +189,9 @@ pub fn plan(traps: [Trap], plant: Plant, budget: Money? = none) -> Plan fails Re
   spec gathered = repairs
   put_in_order(edit repairs)
   proof reordering_counts_once(gathered, repairs, traps)
+  spec ordered = repairs
   choose(edit repairs, budget)
+  proof choosing_keeps_order(ordered, repairs)
   proof guesses_reach_their_repairs(repairs, traps)
 
   // Only a budget lets one area's guess change another's repairs.
@@ -356,6 +358,12 @@ fn total_up(repairs: [Repair], names: [Text], flags_all: Bool) -> (Map<Text, Tot
 proof fn reordering_counts_once(before: [Repair], after: [Repair], traps: [Trap]) {
   require is_permutation(after, before), counts_each_once(before, traps)
   claim counts_each_once(after, traps)
+}
+
+proof fn choosing_keeps_order(before: [Repair], after: [Repair]) {
+  require after.size == before.size, every i, repair in after { is_same_repair(repair, before[i]) }
+  require is_in_order(before)
+  claim is_in_order(after)
 }
 
 // The repairs of a plan or of an area include a guess just when its records do.
