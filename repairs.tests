@@ -576,3 +576,35 @@ test "a spend that's too large for an Int still has a payback" {
   spend: i128 = 10_000_000 * i128(1_000_000_000_000)
   expect payback(spend, saving_of(1e19)) == 12.0
 }
+
+test "an open trap with no pressure difference saves nothing, isn't plugged, and is deferred" {
+  repair = repair_of(Trap { ..costed("D-1"), return_line: Pressure.bar_gauge(7.0) })
+  expect "{repair}" == "D-1: repair 400, saves 0.00 a year, never pays back"
+  expect not repair.is_plugged and not repair.is_chosen
+}
+
+test "a plan's total may never pay back, though one of its repairs does" {
+  planned = plan([Trap { ..costed("P", 600_000), state: :plugged }, costed("D-1")], gas_fired)
+  expect chosen(planned) == "P D-1"
+  expect planned.repairs[1].payback_months()?.to_fixed(1) == "0.9"
+  expect summary(planned.total) == "spend 600400, saving 5320.41, deferred 0.00, payback never"
+}
+
+test "a repair keeps its tag and area just as they're written" {
+  repair = repair_of(Trap { ..costed(" D-1 "), area: "" })
+  expect "{repair}" == " D-1 : repair 400, saves 5320.41 a year, pays back in 0.9 months"
+  expect repair.area == ""
+}
+
+test "shares count flash steam, so the worst area needn't have the most to save" {
+  orifice = Orifice.millimeters(3.5)
+  traps = [costed("D-1"), Trap { ..costed("P-1"), area: "Presses", duty: :process, orifice }]
+  expect survey(traps, gas_fired).worst_first().map(area => "{area}") == [
+    "Presses: 747.6 GJ, cost 9344.74, 56.0% of the loss",
+    "Dryers: 586.4 GJ, cost 7330.14, 44.0% of the loss",
+  ]
+
+  planned = plan(traps, gas_fired, 400)
+  expect tags(planned.repairs) == "D-1 P-1" and chosen(planned) == "D-1"
+  expect planned.repairs.map(repair => cost_of(repair.saving)) == ["5320.41", "4655.35"]
+}

@@ -656,3 +656,36 @@ test "easing one trap's pressures lowers its area's total and the survey's, and 
 fn parts(loss: Loss) -> [F64; 4] { [loss.live_kg, loss.flash_kg, loss.energy_gj, loss.cost] }
 
 fn pressure(pascals: Int) -> Pressure { Pressure.bar_absolute(F64(pascals) / 1e5) }
+
+test "an efficiency at either end of its range is accepted, and priced" {
+  (efficiency, cost) = each((0.01, "586411.21"), (1.2, "4886.76"))
+  plant = Plant { ..gas_fired, boiler_efficiency: try Efficiency.of(efficiency) }
+  expect estimate(dryer_trap(), plant).loss.cost.to_fixed(2) == cost
+}
+
+test "an efficiency, a fuel price or a number of hours that's just past its range is out of it" {
+  expect Efficiency.of(0.0099) is none and Efficiency.of(1.2001) is none
+  expect Price.of(1e15) is not none and Price.of(1e15 + 1.0) is none
+  expect Hours.of(8784.001) is none
+}
+
+test "a smaller pressure difference at a higher inlet pressure can lose more" {
+  (inlet, return_line) = (Pressure.bar_gauge(20.0), Pressure.bar_gauge(15.0))
+  trap = Trap { ..dryer_trap(), inlet, return_line }
+  expect printed(trap) == "309082 kg live, 31332 kg flash, 919.1 GJ, cost 11488.98"
+  expect estimate(trap, gas_fired).loss.cost > estimate(dryer_trap(), gas_fired).loss.cost
+}
+
+test "an area's name may be empty, and then clashes with one that's only white space" {
+  traps = [Trap { ..dryer_trap(), area: "" }, Trap { ..dryer_trap(), tag: "D-2", area: " " }]
+  expect survey_refusal(traps[..1]) == "accepted"
+  expect survey_refusal(traps) == "trap D-2 has a tag or area that's spelled two ways"
+}
+
+test "a zero-width space isn't white space, so it makes another area" {
+  traps = [dryer_trap(), Trap { ..dryer_trap(), tag: "D-2", area: "Dryers\u{200b}" }]
+  expect survey(traps, gas_fired).worst_first().map(area => "{area}") == [
+    "Dryers: 586.4 GJ, cost 7330.14, 50.0% of the loss",
+    "Dryers\u{200b}: 586.4 GJ, cost 7330.14, 50.0% of the loss",
+  ]
+}
