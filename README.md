@@ -231,4 +231,4 @@ Hours, repair costs, budgets and a plant's numbers are checked against their ran
 - That paybacks which are equal on paper tie, away from a rounding step.
 - That the unrounded shares add up to 100, to the last few digits, if the survey loses any energy.
 - That 100,000 traps are planned quickly. It takes about a tenth of a second, and test/large_plan.stet allows five. test/large_shares.stet does the same for a list of 100,000 areas.
-- That the ban stops a build, and that another program can't clear a flag, change what a guess was made for, change a survey, a share or a plan, add two `Loss` values with `+`, or reach the nominal table or the flows. The compiler enforces these, and test/ban.sh tries each.
+- That the ban stops a build, and that another program can't clear a flag, change what a guess was made for, change a survey, a share or a plan, add two `Loss` values with `+`, or reach the nominal table or the flows. The compiler enforces these, and test/ban.sh and test/privacy.sh try each.
