@@ -1,5 +1,5 @@
 # The scripts here share these functions, which write an audit program and try to build it. Each
-# script sets `package` to the name that the program imports, and runs them in an empty folder.
+# script first moves to a folder of its own, by one of the two `work_in` functions.
 
 main=src/main.stet
 imports=
@@ -58,4 +58,24 @@ work_in_a_subfolder() {
   work=$(mktemp -d "$PWD/tmp/audit_XXXXXX")
   trap 'rm -rf "$work"' EXIT
   cd "$work"
+}
+
+# Adds the package under each of these names. The program imports the last one.
+work_in_a_new_project() {
+  source=$PWD
+  work=$(mktemp -d)
+  trap 'rm -rf "$work"' EXIT
+  mkdir "$work/src"
+  cp package.stet "$work"
+  cd "$work"
+  for package in "$@"; do
+    stet add "$source" "$package" > log 2>&1 || { cat log; exit 1; }
+  done
+
+  cp package.stet unlimited
+}
+
+# Bans the second argument in the programs that the first names, in place of any earlier ban.
+ban() {
+  { cat unlimited; printf '\nlimits %s\n  nobody may use %s\n' "$1" "$2"; } > package.stet
 }

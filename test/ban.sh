@@ -3,15 +3,7 @@
 # nominal-size assumption, and mustn't be able to get round the ban.
 set -e
 . test/audit_program.inc
-
-source=$PWD
-package=audit/traploss
-work=$(mktemp -d)
-trap 'rm -rf "$work"' EXIT
-mkdir "$work/src"
-cp package.stet "$work"
-cd "$work"
-stet add "$source" $package > log 2>&1 || { cat log; exit 1; }
+work_in_a_new_project audit/traploss
 
 program "$assume"
 prints "$loss (orifice assumed)"
@@ -33,9 +25,8 @@ is_rejected 'error: missing-uses.*assume_nominal_orifice'
 uses=
 
 # The ban works by the function's name, and as part of a ban on every opt-out.
-cp package.stet unlimited
 for banned in audit/traploss.assume_nominal_orifice 'other opt-outs'; do
-  { cat unlimited; printf '\nlimits src/main.stet\n  nobody may use %s\n' "$banned"; } > package.stet
+  ban src/main.stet "$banned"
 
   program "$assume"
   is_rejected 'over-limits.*assume_nominal_orifice'
@@ -46,3 +37,12 @@ for banned in audit/traploss.assume_nominal_orifice 'other opt-outs'; do
   program "$measure"
   prints "$loss"
 done
+
+# README.md's ban covers a project's second program too.
+ban src 'other opt-outs'
+main=src/report/main.stet
+program "$assume"
+is_rejected 'over-limits.*assume_nominal_orifice'
+
+program "$measure"
+prints "$loss"
