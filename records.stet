@@ -79,19 +79,3 @@ spec fn is_first_record_refusal(refusal: Refusal, traps: [Trap]) -> Bool {
 }
 
 spec fn has_no_tag(trap: Trap) -> Bool { unicode.trim(trap.tag).is_empty() }
-
-// The names differ, but only in the case of A to Z, or in white space at either end.
-spec fn names_clash(a: Text, b: Text) -> Bool {
-  a != b and unicode.trim(a).lower_ascii() == unicode.trim(b).lower_ascii()
-}
-
-spec fn records_clash(a: Trap, b: Trap) -> Bool {
-  names_clash(a.area, b.area) or a.area == b.area and names_clash(a.tag, b.tag)
-}
-
-// Adds up the hours of the records that have this tag and area.
-spec fn hours_for(tag: Text, area: Text, traps: [Trap]) -> F64 {
-  last = traps.last() else return 0.0
-  before = hours_for(tag, area, traps[..traps.size - 1])
-  if is_record_of(last, tag, area) { before + last.hours_per_year } else { before }
-}

@@ -79,7 +79,7 @@ proof fn percent_never_rises(part: F64, less_part: F64, whole: F64) {
 
   if whole > 0.0 {
     prove 0.0 <= less_part / whole <= part / whole <= 1.0
-    product_never_rises(part / whole, less_part / whole, 100.0)
+    floats.product_never_rises(part / whole, less_part / whole, 100.0)
   }
 }
 

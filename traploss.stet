@@ -5,9 +5,11 @@ pub module
 must not panic
 
 part records, repairs, shares
+part terms, guarantees, lemmas/losses, lemmas/repairs
 
 import unicode
 import ./flow
+import ./lemmas/floats
 import ./measures { millimeters_per_inch }
 
 pub type Pressure = measures.Pressure
@@ -423,287 +425,7 @@ pub fn survey(traps: [Trap], plant: Plant) -> Survey fails Refusal {
   Survey { traps: estimates, areas, total }
 }
 
-// However a trap came by its assumed orifice, if it's accepted then it loses just what it would
-// with a measured orifice of the nominal size for the connection that it now records.
-pub proof fn guesses_follow_their_connection(trap: Trap, plant: Plant) {
-  require has_assumed_orifice(trap)
-  claim if estimate(trap, plant) returns guessed {
-    trap.connection is some(connection)
-      and Orifice.millimeters(nominal_diameter(connection)) returns orifice
-      and estimate(Trap { ..trap, orifice }, plant) returns known
-      and identical(guessed.loss, known.loss)
-  }
-}
-
-// No part of a loss rises when the inlet pressure falls, the return pressure rises, or both.
-pub proof fn loss_never_rises(trap: Trap, inlet: Pressure, return_line: Pressure, plant: Plant) {
-  require inlet.pascals <= trap.inlet.pascals, trap.return_line.pascals <= return_line.pascals
-  claim if estimate(trap, plant) returns before
-      and estimate(Trap { ..trap, inlet, return_line }, plant) returns after {
-    is_at_most(after.loss, before.loss)
-  }
-
-  if trap.orifice is some(orifice) {
-    flow.never_rises(
-      trap.duty, orifice.diameter, trap.inlet.pascals, trap.return_line.pascals, inlet.pascals,
-      return_line.pascals,
-    )
-    less_flow_loses_less(
-      flow.live_steam(trap.duty, orifice.diameter, trap.inlet.pascals, trap.return_line.pascals),
-      flow.flash_steam(trap.duty, orifice.diameter, trap.inlet.pascals, trap.return_line.pascals),
-      flow.live_steam(trap.duty, orifice.diameter, inlet.pascals, return_line.pascals),
-      flow.flash_steam(trap.duty, orifice.diameter, inlet.pascals, return_line.pascals),
-      trap.open_hours(),
-      plant,
-    )
-  }
-}
-
-// Nor does any part of an area's total or the survey's, when that happens at any number of traps.
-pub proof fn totals_never_rise(traps: [Trap], eased: [Trap], plant: Plant) {
-  require eased.size == traps.size, every i in 0..traps.size { is_eased(eased[i], traps[i]) }
-  claim if survey(traps, plant) returns before and survey(eased, plant) returns after {
-    is_at_most(after.total.loss, before.total.loss)
-  }
-
-  claim if survey(traps, plant) returns before and survey(eased, plant) returns after {
-    every name, area in after.areas {
-      before.areas.get(name) is some(limit) and is_at_most(area.loss, limit.loss)
-    }
-  }
-
-  if survey(traps, plant) returns before and survey(eased, plant) returns after {
-    prove every i in 0..traps.size { is_at_most(after.traps[i].loss, before.traps[i].loss) } by {
-      loss_never_rises(traps[i], eased[i].inlet, eased[i].return_line, plant)
-    }
-
-    sum_never_rises(before.traps, after.traps)
-    prove every name: Text {
-      is_at_most(sum_in(name, eased, after.traps).loss, sum_in(name, traps, before.traps).loss)
-    } by {
-      area_never_rises(name, traps, eased, before.traps, after.traps)
-    }
-  }
-}
-
-proof fn sum_never_rises(before: [Estimate], after: [Estimate]) {
-  require after.size == before.size
-  require every i in 0..before.size { is_at_most(after[i].loss, before[i].loss) }
-  claim is_at_most(sum_of(after).loss, sum_of(before).loss)
-
-  if before.size > 0 {
-    last = before.size - 1
-    sum_never_rises(before[..last], after[..last])
-    plus_never_rises(sum_of(before[..last]), before[last], sum_of(after[..last]), after[last])
-  }
-}
-
-proof fn area_never_rises(
-  area: Text,
-  traps: [Trap],
-  eased: [Trap],
-  before: [Estimate],
-  after: [Estimate],
-) {
-  require eased.size == traps.size, every i in 0..traps.size { eased[i].area == traps[i].area }
-  require after.size == before.size
-  require every i in 0..before.size { is_at_most(after[i].loss, before[i].loss) }
-  claim is_at_most(sum_in(area, eased, after).loss, sum_in(area, traps, before).loss)
-
-  if before.size > 0 {
-    last = before.size - 1
-    area_never_rises(area, traps, eased, before[..last], after[..last])
-    plus_never_rises(
-      sum_in(area, traps, before[..last]),
-      before[last],
-      sum_in(area, eased, after[..last]),
-      after[last],
-    )
-  }
-}
-
-proof fn plus_never_rises(a: Estimate, b: Estimate, less_a: Estimate, less_b: Estimate) {
-  require is_at_most(less_a.loss, a.loss), is_at_most(less_b.loss, b.loss)
-  claim is_at_most(less_a.plus(less_b).loss, a.plus(b).loss)
-
-  // The same argument holds for each of the four parts.
-  addition_never_rises(a.loss.live_kg, b.loss.live_kg, less_a.loss.live_kg, less_b.loss.live_kg)
-  addition_never_rises(a.loss.flash_kg, b.loss.flash_kg, less_a.loss.flash_kg, less_b.loss.flash_kg)
-  addition_never_rises(
-    a.loss.energy_gj, b.loss.energy_gj, less_a.loss.energy_gj, less_b.loss.energy_gj,
-  )
-  addition_never_rises(a.loss.cost, b.loss.cost, less_a.loss.cost, less_b.loss.cost)
-}
-
-proof fn addition_never_rises(a: F64, b: F64, less_a: F64, less_b: F64) {
-  require 0.0 <= less_a <= a, 0.0 <= less_b <= b
-  claim less_a + less_b <= a + b
-
-  // Rounding keeps the order when one side changes, so change them one at a time.
-  prove less_a + less_b <= a + less_b
-  prove a + less_b <= a + b
-}
-
-proof fn less_flow_loses_less(
-  live: F64,
-  flash: F64,
-  less_live: F64,
-  less_flash: F64,
-  hours: F64,
-  plant: Plant,
-) {
-  require 0.0 <= less_live <= live <= 1e9, 0.0 <= less_flash <= flash <= 1e9, 0.0 <= hours <= 8785.0
-  claim is_at_most(
-    yearly_loss(less_live, less_flash, hours, plant),
-    yearly_loss(live, flash, hours, plant),
-  )
-
-  // The year's steam is no more, and so nor is what it costs.
-  product_never_rises(live, less_live, hours)
-  product_never_rises(flash, less_flash, hours)
-  less_steam_costs_less(live * hours, flash * hours, less_live * hours, less_flash * hours, plant)
-}
-
-proof fn less_steam_costs_less(
-  live: F64,
-  flash: F64,
-  less_live: F64,
-  less_flash: F64,
-  plant: Plant,
-) {
-  require 0.0 <= less_live <= live <= 1e13, 0.0 <= less_flash <= flash <= 1e13
-  claim is_at_most(priced(less_live, less_flash, plant), priced(live, flash, plant))
-
-  // One step for each rounding keeps the search short, which matters to an importer, who gets no
-  // saved proofs.
-  addition_never_rises(live, flash, less_live, less_flash)
-  (kg, less_kg) = (live + flash, less_live + less_flash)
-  product_never_rises(kg, less_kg, plant.steam_kj_per_kg)
-  (kj, less_kj) = (kg * plant.steam_kj_per_kg, less_kg * plant.steam_kj_per_kg)
-  quotient_never_rises(kj, less_kj, 1e6)
-  quotient_never_rises(kj / 1e6, less_kj / 1e6, plant.boiler_efficiency)
-  product_never_rises(
-    kj / 1e6 / plant.boiler_efficiency,
-    less_kj / 1e6 / plant.boiler_efficiency,
-    plant.fuel_price_per_gj,
-  )
-}
-
-proof fn product_never_rises(a: F64, less_a: F64, factor: F64) {
-  require 0.0 <= less_a <= a <= 1e20, 0.0 <= factor <= 1e20
-  claim 0.0 <= less_a * factor <= a * factor
-}
-
-proof fn quotient_never_rises(a: F64, less_a: F64, divisor: F64) {
-  require 0.0 <= less_a <= a <= 1e20, 0.01 <= divisor <= 1e20
-  claim 0.0 <= less_a / divisor <= a / divisor
-}
-
-// A total is always finite, and never hides a trap by being less than that trap's own loss.
-pub proof fn totals_cover_their_traps(traps: [Trap], plant: Plant) {
-  claim if survey(traps, plant) returns found {
-    is_finite_total(found.total.loss)
-      and every each in found.traps { is_at_most(each.loss, found.total.loss) }
-  }
-
-  claim if survey(traps, plant) returns found {
-    every name, area in found.areas {
-      is_finite_total(area.loss) and every i, trap in traps {
-        if trap.area == name { is_at_most(found.traps[i].loss, area.loss) }
-      }
-    }
-  }
-
-  if survey(traps, plant) returns found {
-    sum_covers(found.traps)
-    prove every name: Text {
-      is_finite_total(sum_in(name, traps, found.traps).loss) and every i, trap in traps {
-        if trap.area == name {
-          is_at_most(found.traps[i].loss, sum_in(name, traps, found.traps).loss)
-        }
-      }
-    } by {
-      area_covers(name, traps, found.traps)
-    }
-  }
-}
-
-proof fn sum_covers(estimates: [Estimate]) {
-  require every each in estimates { is_sane(each.loss) }
-  claim is_finite_total(sum_of(estimates).loss)
-  claim every each in estimates { is_at_most(each.loss, sum_of(estimates).loss) }
-
-  if estimates.size > 0 {
-    last = estimates.size - 1
-    sum_covers(estimates[..last])
-    plus_covers(sum_of(estimates[..last]), estimates[last])
-  }
-}
-
-proof fn area_covers(area: Text, traps: [Trap], estimates: [Estimate]) {
-  require estimates.size <= traps.size, every each in estimates { is_sane(each.loss) }
-  claim is_finite_total(sum_in(area, traps, estimates).loss)
-  claim every i, each in estimates {
-    if traps[i].area == area { is_at_most(each.loss, sum_in(area, traps, estimates).loss) }
-  }
-
-  if estimates.size > 0 {
-    last = estimates.size - 1
-    area_covers(area, traps, estimates[..last])
-    plus_covers(sum_in(area, traps, estimates[..last]), estimates[last])
-  }
-}
-
-proof fn plus_covers(total: Estimate, one: Estimate) {
-  require is_finite_total(total.loss), is_sane(one.loss)
-  claim is_finite_total(total.plus(one).loss)
-  claim is_at_most(total.loss, total.plus(one).loss) and is_at_most(one.loss, total.plus(one).loss)
-}
-
 // The claims above are written in these terms.
-
-spec fn is_nothing(loss: Loss) -> Bool {
-  loss.live_kg == 0.0 and loss.flash_kg == 0.0 and loss.energy_gj == 0.0 and loss.cost == 0.0
-}
-
-// Every part is a finite number, and isn't negative.
-spec fn is_sane(loss: Loss) -> Bool {
-  0.0 <= loss.live_kg <= 1e13
-    and 0.0 <= loss.flash_kg <= 1e13
-    and 0.0 <= loss.energy_gj <= 1e12
-    and 0.0 <= loss.cost <= 1e30
-}
-
-// No survey comes near this limit. It holds for any number of traps because one trap's loss is too
-// small to move a float of that size.
-spec fn is_finite_total(loss: Loss) -> Bool {
-  0.0 <= loss.live_kg <= 1e50
-    and 0.0 <= loss.flash_kg <= 1e50
-    and 0.0 <= loss.energy_gj <= 1e50
-    and 0.0 <= loss.cost <= 1e50
-}
-
-// The energy is the heat that this plant put into the steam, and the cost buys the fuel that its
-// boiler burns to make that heat.
-spec fn is_priced_for(loss: Loss, plant: Plant) -> Bool {
-  kilojoules = (loss.live_kg + loss.flash_kg) * plant.steam_kj_per_kg
-  fuel_gj = loss.energy_gj / plant.boiler_efficiency
-  loss.energy_gj == kilojoules / 1e6 and loss.cost == fuel_gj * plant.fuel_price_per_gj
-}
-
-spec fn is_at_most(loss: Loss, limit: Loss) -> Bool {
-  loss.live_kg <= limit.live_kg
-    and loss.flash_kg <= limit.flash_kg
-    and loss.energy_gj <= limit.energy_gj
-    and loss.cost <= limit.cost
-}
-
-// It's the same trap, but its inlet pressure may be lower and its return pressure higher.
-spec fn is_eased(eased: Trap, trap: Trap) -> Bool {
-  identical(eased, Trap { ..trap, inlet: eased.inlet, return_line: eased.return_line })
-    and eased.inlet.pascals <= trap.inlet.pascals
-    and eased.return_line.pascals >= trap.return_line.pascals
-}
 
 // This goes by the size, and not by `assumed_for` as the code does. They agree because no two
 // connections have the same nominal size.
@@ -727,24 +449,4 @@ spec fn is_reversed(trap: Trap) -> Bool {
 
 spec fn is_refusal_of(refusal: Refusal, trap: Trap) -> Bool {
   refusal.tag == trap.tag and trap.refusal() == refusal.reason
-}
-
-spec fn has_assumed_orifice(trap: Trap) -> Bool {
-  trap.orifice is some(orifice) and orifice.is_assumed
-}
-
-spec fn sum_of(estimates: [Estimate]) -> Estimate {
-  last = estimates.last() else return Estimate.zero()
-  sum_of(estimates[..estimates.size - 1]).plus(last)
-}
-
-// Adds up the estimates whose trap, at the same position, is in the area.
-spec fn sum_in(area: Text, traps: [Trap], estimates: [Estimate]) -> Estimate {
-  last = estimates.last() else return Estimate.zero()
-  before = sum_in(area, traps, estimates[..estimates.size - 1])
-  if traps.get(estimates.size - 1) is some(trap) and trap.area == area {
-    before.plus(last)
-  } else {
-    before
-  }
 }

@@ -1,0 +1,95 @@
+// The terms that the claims of several parts are written in. One that only a single part uses is at
+// the end of that part.
+
+part of traploss
+
+spec fn is_nothing(loss: Loss) -> Bool {
+  loss.live_kg == 0.0 and loss.flash_kg == 0.0 and loss.energy_gj == 0.0 and loss.cost == 0.0
+}
+
+spec fn is_at_most(loss: Loss, limit: Loss) -> Bool {
+  loss.live_kg <= limit.live_kg
+    and loss.flash_kg <= limit.flash_kg
+    and loss.energy_gj <= limit.energy_gj
+    and loss.cost <= limit.cost
+}
+
+// Every part is a finite number, and isn't negative.
+spec fn is_sane(loss: Loss) -> Bool {
+  0.0 <= loss.live_kg <= 1e13
+    and 0.0 <= loss.flash_kg <= 1e13
+    and 0.0 <= loss.energy_gj <= 1e12
+    and 0.0 <= loss.cost <= 1e30
+}
+
+// No survey comes near this limit. It holds for any number of traps because one trap's loss is too
+// small to move a float of that size.
+spec fn is_finite_total(loss: Loss) -> Bool {
+  0.0 <= loss.live_kg <= 1e50
+    and 0.0 <= loss.flash_kg <= 1e50
+    and 0.0 <= loss.energy_gj <= 1e50
+    and 0.0 <= loss.cost <= 1e50
+}
+
+// The energy is the heat that this plant put into the steam, and the cost buys the fuel that its
+// boiler burns to make that heat.
+spec fn is_priced_for(loss: Loss, plant: Plant) -> Bool {
+  kilojoules = (loss.live_kg + loss.flash_kg) * plant.steam_kj_per_kg
+  fuel_gj = loss.energy_gj / plant.boiler_efficiency
+  loss.energy_gj == kilojoules / 1e6 and loss.cost == fuel_gj * plant.fuel_price_per_gj
+}
+
+spec fn has_assumed_orifice(trap: Trap) -> Bool {
+  trap.orifice is some(orifice) and orifice.is_assumed
+}
+
+spec fn is_record_of(trap: Trap, tag: Text, area: Text) -> Bool {
+  trap.tag == tag and trap.area == area
+}
+
+// Adds up the hours of the records that have this tag and area.
+spec fn hours_for(tag: Text, area: Text, traps: [Trap]) -> F64 {
+  last = traps.last() else return 0.0
+  before = hours_for(tag, area, traps[..traps.size - 1])
+  if is_record_of(last, tag, area) { before + last.hours_per_year } else { before }
+}
+
+// The names differ, but only in the case of A to Z, or in white space at either end.
+spec fn names_clash(a: Text, b: Text) -> Bool {
+  a != b and unicode.trim(a).lower_ascii() == unicode.trim(b).lower_ascii()
+}
+
+spec fn records_clash(a: Trap, b: Trap) -> Bool {
+  names_clash(a.area, b.area) or a.area == b.area and names_clash(a.tag, b.tag)
+}
+
+spec fn sum_of(estimates: [Estimate]) -> Estimate {
+  last = estimates.last() else return Estimate.zero()
+  sum_of(estimates[..estimates.size - 1]).plus(last)
+}
+
+// Adds up the estimates whose trap, at the same position, is in the area.
+spec fn sum_in(area: Text, traps: [Trap], estimates: [Estimate]) -> Estimate {
+  last = estimates.last() else return Estimate.zero()
+  before = sum_in(area, traps, estimates[..estimates.size - 1])
+  if traps.get(estimates.size - 1) is some(trap) and trap.area == area {
+    before.plus(last)
+  } else {
+    before
+  }
+}
+
+// Adds up the estimates whose record, at the same position, has this tag and area.
+spec fn sum_for(tag: Text, area: Text, traps: [Trap], estimates: [Estimate]) -> Estimate {
+  claim result.is_assumed == any at, each in estimates {
+    each.is_assumed and traps.get(at) is some(trap) and is_record_of(trap, tag, area)
+  }
+
+  last = estimates.last() else return Estimate.zero()
+  before = sum_for(tag, area, traps, estimates[..estimates.size - 1])
+  if traps.get(estimates.size - 1) is some(trap) and is_record_of(trap, tag, area) {
+    before.plus(last)
+  } else {
+    before
+  }
+}
