@@ -30,20 +30,6 @@ fn payback(spend: i128, saving: Estimate) -> Months? {
   Months.of(12.0 * F64(spend) / saving.loss.cost)
 }
 
-pub Repair is Shown {
-  fn text(self) -> Text {
-    claim if @saving.is_assumed { result.ends_with(" (orifice assumed)") }
-
-    flag = if @saving.is_assumed { " (orifice assumed)" } else { "" }
-    pays_back = match @payback_months() {
-      some(months) => "pays back in {figure(months, 1)} months"
-      none => "never pays back"
-    }
-
-    "{@tag}: repair {@cost}, saves {figure(@saving.loss.cost, 2)} a year, {pays_back}{flag}"
-  }
-}
-
 // What an area's repairs come to, or a whole plan's. The spend and the saving are the chosen ones'.
 pub type Totals {
   pub readonly spend: i128,  // With no budget, ten million repairs could overflow an Int.

@@ -14,16 +14,6 @@ pub type AreaShare {
   pub readonly is_assumed: Bool,
 }
 
-pub AreaShare is Shown {
-  fn text(self) -> Text {
-    claim if @is_assumed { result.ends_with(" (orifice assumed)") }
-
-    flag = if @is_assumed { " (orifice assumed)" } else { "" }
-    lost = "{figure(@total.loss.energy_gj, 1)} GJ, cost {figure(@total.loss.cost, 2)}"
-    "{@name}: {lost}, {figure(@share, 1)}% of the loss{flag}"
-  }
-}
-
 // Returns every area, the one that loses the most energy first. Equal areas stay in survey order.
 pub fn Survey.worst_first(self) -> List<AreaShare> {
   // Every area is listed exactly once, with its total.

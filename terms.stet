@@ -1,5 +1,4 @@
-// The terms that the claims of several parts are written in. One that only a single part uses is at
-// the end of that part.
+// General terms for claims. One that restates a part's own rule is at the end of that part.
 
 part of traploss
 
