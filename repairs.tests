@@ -1,6 +1,3 @@
-// README.md's D-1, under any tag.
-fn costed(tag: Str, repair_cost: Money = 400) -> Trap { Trap { ..dryer_trap(), tag, repair_cost } }
-
 fn repair_of(trap: Trap) -> Repair { plan([trap], gas_fired).repairs[0] }
 
 fn tags(repairs: [Repair]) -> Text { repairs.map(repair => repair.tag).join(" ") }
@@ -8,7 +5,7 @@ fn tags(repairs: [Repair]) -> Text { repairs.map(repair => repair.tag).join(" ")
 fn cost_of(saving: Estimate) -> Text { saving.loss.cost.to_fixed(2) }
 
 test "a repair saves a trap's live steam, and none of its flash steam" {
-  trap = costed("D-1")
+  trap = sample()
   expect cost_of(estimate(trap, gas_fired)) == "7330.14"
   expect "{repair_of(trap).saving}" == "157642 kg live, 0 kg flash, 425.6 GJ, cost 5320.41"
   expect cost_of(repair_of(Trap { ..trap, duty: :process }).saving) == "3420.26"
@@ -16,31 +13,27 @@ test "a repair saves a trap's live steam, and none of its flash steam" {
 }
 
 test "a repair prints its cost, its saving and its payback" {
-  trap = costed("D-1")
+  trap = sample()
   expect "{repair_of(trap)}" == "D-1: repair 400, saves 5320.41 a year, pays back in 0.9 months"
   expect "{repair_of(Trap { ..trap, duty: :process })}"
     == "D-1: repair 400, saves 3420.26 a year, pays back in 1.4 months"
   expect "{repair_of(Trap { ..trap, state: :plugged })}"
     == "D-1: repair 400, saves 0.00 a year, never pays back"
-  expect "{repair_of(Trap { ..costed("N"), hours_per_year: 1.0 })}"
+  expect "{repair_of(sample("N", hours: 1.0))}"
     == "N: repair 400, saves 0.67 a year, never pays back"
 }
 
-fn guessed_in_tank_farm() -> Trap {
-  trap = Trap { ..costed("G", 2000), area: "Tank farm", orifice: none, connection: :dn20 }
-  assume_nominal_orifice(trap)
-}
-
 test "a printed repair shows its flag, whether or not it pays back" {
-  expect "{repair_of(guessed_in_tank_farm())}"
+  guess = with_guess(sample("G", area: "Tank farm", repair_cost: 2000), :dn20)
+  expect "{repair_of(guess)}"
     == "G: repair 2000, saves 14778.90 a year, pays back in 1.6 months (orifice assumed)"
-  expect "{repair_of(Trap { ..guessed_in_tank_farm(), state: :plugged })}"
+  expect "{repair_of(Trap { ..guess, state: :plugged })}"
     == "G: repair 2000, saves 0.00 a year, never pays back (orifice assumed)"
 }
 
 test "a small saving or payback doesn't print as zero" {
-  expect "{repair_of(costed("A", 1))}".ends_with("pays back in <0.1 months")
-  expect "{repair_of(Trap { ..costed("A", 0), hours_per_year: 0.001 })}"
+  expect "{repair_of(sample("A", repair_cost: 1))}".ends_with("pays back in <0.1 months")
+  expect "{repair_of(sample("A", hours: 0.001, repair_cost: 0))}"
     == "A: repair 0, saves <0.01 a year, pays back in 0.0 months"
 }
 
@@ -56,15 +49,14 @@ test "1200 months is the longest payback" {
 
 test "nothing pays back if fuel is free, not even a free repair" {
   free_fuel = Plant { ..gas_fired, fuel_price_per_gj: 0.0 }
-  expect plan([costed("A", each(0, 400))], free_fuel).repairs[0].payback_months() is none
+  expect plan([sample("A", repair_cost: each(0, 400))], free_fuel).repairs[0].payback_months()
+    is none
 }
 
 // D-1's year, as two records.
-fn winter() -> Trap { Trap { ..costed("D-1"), hours_per_year: 5000.0 } }
+fn winter() -> Trap { sample(hours: 5000.0) }
 
-fn summer() -> Trap {
-  Trap { ..costed("D-1"), state: :leaking, hours_per_year: 3000.0 }
-}
+fn summer() -> Trap { sample(state: :leaking, hours: 3000.0) }
 
 test "records with the same tag and area are one repair" {
   expect plan([winter(), summer()], gas_fired).repairs is [repair]
@@ -80,7 +72,7 @@ test "records are two repairs unless both their tags and their areas match exact
 }
 
 test "a repair is flagged if any of its records has an assumed orifice, even a plugged one" {
-  guessed = assume_nominal_orifice(Trap { ..summer(), orifice: none, state: each(State.all) })
+  guessed = with_guess(Trap { ..summer(), state: each(State.all) })
   measured = Trap { ..winter(), hours_per_year: 2500.0 }
   expect plan([measured, guessed, measured], gas_fired).repairs[0].saving.is_assumed
   expect not repair_of(winter()).saving.is_assumed
@@ -91,20 +83,18 @@ fn refusal_of(traps: [Trap]) -> Text {
   "accepted"
 }
 
-fn uncosted(tag: Str) -> Trap { Trap { ..dryer_trap(), tag } }
-
 test "a plan gets its survey's refusal before any for a repair cost" {
-  expect refusal_of([uncosted("X"), Trap { ..costed("Y"), orifice: none }])
+  expect refusal_of([sample("X", repair_cost: none), Trap { ..sample("Y"), orifice: none }])
     == "trap Y has an orifice of unknown size"
 }
 
 test "a plan is refused for a trap's hours or a missing tag, before any repair cost" {
-  trap = costed("D-1")
+  trap = sample()
   last = Trap { ..trap, hours_per_year: 3785.0, state: each(State.all) }
   expect refusal_of([trap, trap]) == over_a_year
   expect refusal_of([winter(), last]) == over_a_year
-  expect refusal_of([uncosted("X"), trap, trap]) == over_a_year
-  expect refusal_of([costed("")]) == no_tag and refusal_of([costed("  ")]) == no_tag
+  expect refusal_of([sample("X", repair_cost: none), trap, trap]) == over_a_year
+  expect refusal_of([sample("")]) == no_tag and refusal_of([sample("  ")]) == no_tag
 }
 
 test "a plan is refused if one trap's seasons spell its tag or its area two ways" {
@@ -117,12 +107,12 @@ test "a plan counts a whole leap year for each trap" {
       is [repair]
     and cost_of(repair.saving) == "5841.81"
 
-  trap = costed("D-1")
+  trap = sample()
   expect plan([trap, Trap { ..trap, area: "Presses" }], gas_fired).total.spend == 800
 }
 
 test "only a plan needs repair costs" {
-  trap = Trap { ..uncosted("X"), state: each(State.all) }
+  trap = sample("X", state: each(State.all), repair_cost: none)
   expect refusal_of([trap]) == "trap X has no repair cost"
   expect survey([trap], gas_fired).total == estimate(trap, gas_fired)
   expect survey([winter(), Trap { ..summer(), repair_cost: 450 }], gas_fired).traps.size == 2
@@ -131,8 +121,10 @@ test "only a plan needs repair costs" {
 test "a plan is refused at the first record whose repair cost is missing or different" {
   dearer = Trap { ..summer(), repair_cost: 450 }
   expect refusal_of([winter(), dearer]) == "trap D-1 has two different repair costs"
-  expect refusal_of([winter(), dearer, uncosted("X")]) == "trap D-1 has two different repair costs"
-  expect refusal_of([winter(), uncosted("X"), dearer]) == "trap X has no repair cost"
+  expect refusal_of([winter(), dearer, sample("X", repair_cost: none)])
+    == "trap D-1 has two different repair costs"
+  expect refusal_of([winter(), sample("X", repair_cost: none), dearer])
+    == "trap X has no repair cost"
   expect refusal_of([winter(), Trap { ..summer(), repair_cost: none }])
     == "trap D-1 has no repair cost"
 }
@@ -144,11 +136,11 @@ test "money is a whole number from 0 to a trillion" {
 
 fn mixed_survey() -> List<Trap> {
   [
-    Trap { ..costed("N"), hours_per_year: 1.0 },
-    Trap { ..costed("A"), duty: :process },
-    Trap { ..costed("B", 150), state: :leaking },
-    costed("C"),
-    Trap { ..costed("P", 300), state: :plugged },
+    sample("N", hours: 1.0),
+    sample("A", duty: :process),
+    sample("B", state: :leaking, repair_cost: 150),
+    sample("C"),
+    sample("P", state: :plugged, repair_cost: 300),
   ]
 }
 
@@ -159,8 +151,8 @@ test "plugged traps come first, then the shortest paybacks, and then the rest" {
 }
 
 test "equal paybacks go by the larger saving, and then by survey order" {
-  leaking = Trap { ..costed("L", 100), state: :leaking }
-  repairs = plan([leaking, costed("C"), costed("E")], gas_fired).repairs
+  leaking = sample("L", state: :leaking, repair_cost: 100)
+  repairs = plan([leaking, sample("C"), sample("E")], gas_fired).repairs
   expect tags(repairs) == "C E L"
   expect repairs.all(repair => repair.payback_months() == repairs[0].payback_months())
 }
@@ -168,19 +160,19 @@ test "equal paybacks go by the larger saving, and then by survey order" {
 test "a trap that's plugged in any season comes first, and still saves its other seasons" {
   plugged = Trap { ..summer(), state: :plugged }
   seasons: List<Trap> = each([winter(), plugged], [plugged, winter()])
-  repairs = plan([costed("C")] + seasons, gas_fired).repairs
+  repairs = plan([sample("C")] + seasons, gas_fired).repairs
   expect tags(repairs) == "D-1 C" and cost_of(repairs[0].saving) == "3325.25"
 }
 
 test "plugged traps, and those that never pay back, keep the order of their first records" {
   traps = [
-    Trap { ..costed("Z"), hours_per_year: 1.0 },
-    Trap { ..costed("Q"), hours_per_year: 0.0 },
-    Trap { ..costed("Y"), hours_per_year: 2.0 },
-    Trap { ..costed("P"), state: :plugged, hours_per_year: 700.0 },
-    costed("P"),
-    Trap { ..costed("Q"), state: :plugged },
-    Trap { ..costed("Z"), hours_per_year: 0.0 },
+    sample("Z", hours: 1.0),
+    sample("Q", hours: 0.0),
+    sample("Y", hours: 2.0),
+    sample("P", state: :plugged, hours: 700.0),
+    sample("P"),
+    sample("Q", state: :plugged),
+    sample("Z", hours: 0.0),
   ]
 
   expect tags(plan(traps, gas_fired).repairs) == "Q P Z Y"
@@ -208,33 +200,33 @@ test "a repair that costs more than what's left is deferred, and the plan goes o
 
 test "a budget of nothing covers a free repair, unless it never pays back" {
   traps = [
-    Trap { ..costed("N", 0), hours_per_year: 0.0 },
-    costed("F", 0),
-    Trap { ..costed("P", 0), state: :plugged },
+    sample("N", hours: 0.0, repair_cost: 0),
+    sample("F", repair_cost: 0),
+    sample("P", state: :plugged, repair_cost: 0),
   ]
 
   expect chosen(plan(traps, gas_fired, 0)) == "P F"
 }
 
-fn plugged_for(hours_per_year: Hours) -> Trap {
-  Trap { ..costed("P", 450), state: :plugged, hours_per_year }
-}
-
 test "a plugged trap with no hours doesn't count as plugged, and is deferred" {
   budget: Money? = each(some(Money(450)), none)
-  planned = plan([plugged_for(each(0.0, -0.0)), costed("D-1")], gas_fired, budget)
+  planned = plan(
+    [sample("P", state: :plugged, hours: each(0.0, -0.0), repair_cost: 450), sample()],
+    gas_fired,
+    budget,
+  )
   expect tags(planned.repairs) == "D-1 P" and chosen(planned) == "D-1"
   expect not planned.repairs[1].is_plugged
   expect planned.total.spend == 400 and cost_of(planned.total.saving) == "5320.41"
 }
 
 test "a plugged season with no hours doesn't move a trap up" {
-  traps = [Trap { ..summer(), state: :plugged, hours_per_year: 0.0 }, winter(), costed("C")]
+  traps = [Trap { ..summer(), state: :plugged, hours_per_year: 0.0 }, winter(), sample("C")]
   expect tags(plan(traps, gas_fired).repairs) == "C D-1"
 }
 
 test "a plugged trap with any hours comes first, so a larger budget can save less" {
-  traps = [plugged_for(each(1.0, 5e-324)), costed("D-1")]
+  traps = [sample("P", state: :plugged, hours: each(1.0, 5e-324), repair_cost: 450), sample()]
   planned = plan(traps, gas_fired, 450)
   expect tags(planned.repairs) == "P D-1" and chosen(planned) == "P"
   expect planned.total.spend == 450 and cost_of(planned.total.saving) == "0.00"
@@ -244,7 +236,7 @@ test "a plugged trap with any hours comes first, so a larger budget can save les
 test "paybacks that are equal on paper go by the larger saving, and an hour more breaks the tie" {
   (hours_per_year, order, first, saved) =
     each((1500.0, "L S", "L", "5320.41"), (1501.0, "S L", "S", "998.24"))
-  traps: List<Trap> = [Trap { ..costed("S", 75), hours_per_year }, costed("L")]
+  traps: List<Trap> = [sample("S", hours: hours_per_year, repair_cost: 75), sample("L")]
   planned = plan(each(traps, traps.reversed()), gas_fired, 400)
   expect tags(planned.repairs) == order and chosen(planned) == first
   expect cost_of(planned.total.saving) == saved
@@ -252,7 +244,7 @@ test "paybacks that are equal on paper go by the larger saving, and an hour more
 
 // A trap whose repair pays back in this many months. Its saving goes by its repair cost.
 fn paying_in(tag: Str, repair_cost: Money, months: F64) -> Trap {
-  trap = costed(tag, repair_cost)
+  trap = sample(tag, repair_cost: repair_cost)
   Trap { ..trap, hours_per_year: 8000.0 * plain_payback(repair_of(trap)) / months }
 }
 
@@ -298,7 +290,8 @@ test "a trap is paid for once, however many seasons it's recorded for" {
 }
 
 test "a deferred guess flags the deferred savings that include it, and the plan" {
-  planned = plan([guessed_in_tank_farm(), costed("C")], gas_fired, 400)
+  guess = with_guess(sample("G", area: "Tank farm", repair_cost: 2000), :dn20)
+  planned = plan([guess, sample("C")], gas_fired, 400)
   expect tags(planned.repairs) == "C G" and chosen(planned) == "C"
   expect planned.areas.keys() == ["Tank farm", "Dryers"]
   expect summary(planned.total) == "spend 400, saving 5320.41, deferred 14778.90, payback 0.9"
@@ -309,7 +302,8 @@ test "a deferred guess flags the deferred savings that include it, and the plan"
 }
 
 test "a chosen guess flags the chosen savings that include it, and the plan" {
-  planned = plan([guessed_in_tank_farm(), costed("C")], gas_fired)
+  guess = with_guess(sample("G", area: "Tank farm", repair_cost: 2000), :dn20)
+  planned = plan([guess, sample("C")], gas_fired)
   expect flags(planned.total) == (true, false)
   expect flags(planned.areas["Tank farm"]) == (true, false)
   expect flags(planned.areas["Dryers"]) == (false, false)
@@ -318,8 +312,8 @@ test "a chosen guess flags the chosen savings that include it, and the plan" {
 
 // D-1, and a G that costs as much to repair.
 fn rivals(orifice: Orifice? = none) -> List<Trap> {
-  rival = Trap { ..guessed_in_tank_farm(), orifice, repair_cost: 400 }
-  [costed("D-1"), assume_nominal_orifice(rival)]
+  rival = Trap { ..sample("G", area: "Tank farm"), orifice, connection: :dn20 }
+  [sample(), assume_nominal_orifice(rival)]
 }
 
 test "an area that loses the budget to a guess can be told from one that loses it to a fact" {
@@ -372,15 +366,16 @@ type Season = Int where 0 <= it <= 4
 data Record { tag: Tag, area: Area, state: State, duty: Duty, season: Season, is_guessed: Bool }
 
 fn Record.trap(self, costs: [Hundreds; 4]) -> Trap {
-  trap = Trap {
-    ..costed(@tag.name, 100 * costs[(Int(@tag) + Int(@area)) % 4]),
+  trap = sample(
+    @tag.name,
     area: @area.name,
     state: @state,
+    hours: [0.0, 1.0, 2000.0, 4000.0, 8000.0][@season],
+    repair_cost: 100 * costs[(Int(@tag) + Int(@area)) % 4],
     duty: @duty,
-    hours_per_year: [0.0, 1.0, 2000.0, 4000.0, 8000.0][@season],
-  }
+  )
 
-  if @is_guessed { assume_nominal_orifice(Trap { ..trap, orifice: none }) } else { trap }
+  if @is_guessed { with_guess(trap) } else { trap }
 }
 
 // Leaves out each record that would take its trap past a year.
@@ -529,11 +524,9 @@ test "any repairs whose paybacks are equal on paper go by the larger saving" (
   cost: Hundreds,
   duty: Duty,
 ) {
-  traps = multiples.map(multiple => Trap {
-    ..costed("T", multiple * cost),
-    hours_per_year: F64(multiple * hours),
-    duty,
-  })
+  traps = multiples.map(
+    multiple => sample("T", hours: F64(multiple * hours), repair_cost: multiple * cost, duty: duty)
+  )
 
   repairs = plan(numbered(traps), gas_fired).repairs
   months = repairs.map(repair => repair.payback_months()?.to_fixed(6))
@@ -578,27 +571,27 @@ test "a spend that's too large for an Int still has a payback" {
 }
 
 test "an open trap with no pressure difference saves nothing, isn't plugged, and is deferred" {
-  repair = repair_of(Trap { ..costed("D-1"), return_line: Pressure.bar_gauge(7.0) })
+  repair = repair_of(Trap { ..sample(), return_line: Pressure.bar_gauge(7.0) })
   expect "{repair}" == "D-1: repair 400, saves 0.00 a year, never pays back"
   expect not repair.is_plugged and not repair.is_chosen
 }
 
 test "a plan's total may never pay back, though one of its repairs does" {
-  planned = plan([Trap { ..costed("P", 600_000), state: :plugged }, costed("D-1")], gas_fired)
+  planned = plan([sample("P", state: :plugged, repair_cost: 600_000), sample()], gas_fired)
   expect chosen(planned) == "P D-1"
   expect planned.repairs[1].payback_months()?.to_fixed(1) == "0.9"
   expect summary(planned.total) == "spend 600400, saving 5320.41, deferred 0.00, payback never"
 }
 
 test "a repair keeps its tag and area just as they're written" {
-  repair = repair_of(Trap { ..costed(" D-1 "), area: "" })
+  repair = repair_of(sample(" D-1 ", area: ""))
   expect "{repair}" == " D-1 : repair 400, saves 5320.41 a year, pays back in 0.9 months"
   expect repair.area == ""
 }
 
 test "shares count flash steam, so the worst area needn't have the most to save" {
   orifice = Orifice.millimeters(3.5)
-  traps = [costed("D-1"), Trap { ..costed("P-1"), area: "Presses", duty: :process, orifice }]
+  traps = [sample(), Trap { ..sample("P-1", area: "Presses", duty: :process), orifice }]
   expect survey(traps, gas_fired).worst_first().map(area => "{area}") == [
     "Presses: 747.6 GJ, cost 9344.74, 56.0% of the loss",
     "Dryers: 586.4 GJ, cost 7330.14, 44.0% of the loss",

@@ -1,14 +1,3 @@
-// README.md's D-1, in any area.
-fn blowing_in(area: Str, hours_per_year: Hours = 8000.0) -> Trap {
-  Trap { ..dryer_trap(), area, hours_per_year }
-}
-
-fn leaking_in(area: Str) -> Trap { Trap { ..blowing_in(area), state: :leaking } }
-
-fn plugged_in(area: Str) -> Trap { Trap { ..blowing_in(area), state: :plugged } }
-
-fn guessed_in(area: Str) -> Trap { Trap { ..guessed_trap(), area } }
-
 fn listed(traps: [Trap], plant: Plant = gas_fired) -> List<AreaShare> {
   survey(numbered(traps), plant).worst_first()
 }
@@ -16,7 +5,7 @@ fn listed(traps: [Trap], plant: Plant = gas_fired) -> List<AreaShare> {
 fn names_of(areas: [AreaShare]) -> List<Text> { areas.map(area => area.name) }
 
 test "the worst area is listed first, and the survey's own totals keep their order" {
-  found = survey([leaking_in("Tank farm"), blowing_in("Dryers")], gas_fired)
+  found = survey([sample(area: "Tank farm", state: :leaking), sample()], gas_fired)
   [dryers, tank_farm] = found.worst_first() else panic("there are two areas")
   expect dryers.name == "Dryers" and dryers.total == found.areas["Dryers"]
   expect tank_farm.name == "Tank farm" and tank_farm.total == found.areas["Tank farm"]
@@ -25,53 +14,55 @@ test "the worst area is listed first, and the survey's own totals keep their ord
 }
 
 test "free fuel changes neither the order nor the shares" {
-  traps = [leaking_in("Tank farm"), blowing_in("Dryers")]
+  traps = [sample(area: "Tank farm", state: :leaking), sample()]
   free = listed(traps, Plant { ..gas_fired, fuel_price_per_gj: 0.0 })
   expect names_of(free) == ["Dryers", "Tank farm"]
   expect free.map(area => area.share) == listed(traps).map(area => area.share)
 }
 
 test "equal areas stay in the order that they first appear" {
-  areas = listed([blowing_in("Presses"), blowing_in("Dryers"), blowing_in("Tank farm")])
+  areas = listed([sample(area: "Presses"), sample(), sample(area: "Tank farm")])
   expect names_of(areas) == ["Presses", "Dryers", "Tank farm"]
   expect areas.all(area => agrees(area.share, 100.0 / 3.0))
 }
 
 test "areas are ordered by their unrounded energy" {
-  areas = listed([blowing_in("Dryers"), blowing_in("Presses", 8001.0)])
+  areas = listed([sample(), sample(area: "Presses", hours: 8001.0)])
   expect names_of(areas) == ["Presses", "Dryers"]
   expect areas[0].share.to_fixed(4) == "50.0031"
 }
 
 test "an area that loses anything comes before one that doesn't, even if both shares are 0" {
-  areas = listed([plugged_in("Yard"), blowing_in("Lab", 1e-321), blowing_in("Dryers")])
+  areas =
+    listed([sample(area: "Yard", state: :plugged), sample(area: "Lab", hours: 1e-321), sample()])
   expect names_of(areas) == ["Dryers", "Lab", "Yard"]
   expect areas.map(area => area.share) == [100.0, 0.0, 0.0]
 }
 
 test "a lone area's share is exactly 100, whatever it loses" {
   hours = each(1..=100)
-  expect listed([blowing_in("Dryers", F64(hours * 80))]) is [area] and area.share == 100.0
+  expect listed([sample(hours: F64(hours * 80))]) is [area] and area.share == 100.0
 }
 
 test "every share is 0 if the survey loses nothing" {
-  areas = listed([plugged_in("Tank farm"), plugged_in("Dryers")])
+  areas = listed([sample(area: "Tank farm", state: :plugged), sample(state: :plugged)])
   expect names_of(areas) == ["Tank farm", "Dryers"]
   expect areas.all(area => area.share == 0.0)
 }
 
 test "an area that's misspelled by a letter is listed apart" {
-  expect listed([blowing_in("Dryers"), blowing_in("Dryer")]).map(area => area.share) == [50.0, 50.0]
+  expect listed([sample(), sample(area: "Dryer")]).map(area => area.share) == [50.0, 50.0]
 }
 
 test "a survey of no traps lists nothing" { expect listed([]).is_empty() }
 
 test "an assumed orifice flags every area's share, but only its own area's total" {
-  guess = Trap { ..guessed_in("Tank farm"), state: each(State.leaking, State.plugged) }
-  [dryers, tank_farm] = listed([guess, blowing_in("Dryers")]) else panic("there are two areas")
+  guess = with_guess(sample(area: "Tank farm", state: each(State.leaking, State.plugged)))
+  [dryers, tank_farm] = listed([guess, sample()]) else panic("there are two areas")
   expect dryers.is_assumed and not dryers.total.is_assumed
   expect tank_farm.is_assumed and tank_farm.total.is_assumed
-  expect not listed([leaking_in("Tank farm"), blowing_in("Dryers")]).any(area => area.is_assumed)
+  expect not listed([sample(area: "Tank farm", state: :leaking), sample()])
+    .any(area => area.is_assumed)
 }
 
 fn printed_list(traps: [Trap], plant: Plant = gas_fired) -> List<Text> {
@@ -79,7 +70,7 @@ fn printed_list(traps: [Trap], plant: Plant = gas_fired) -> List<Text> {
 }
 
 test "an area prints its energy, its cost and its share" {
-  traps = [leaking_in("Tank farm"), blowing_in("Dryers")]
+  traps = [sample(area: "Tank farm", state: :leaking), sample()]
   expect printed_list(traps) == [
     "Dryers: 586.4 GJ, cost 7330.14, 80.0% of the loss",
     "Tank farm: 146.6 GJ, cost 1832.54, 20.0% of the loss",
@@ -93,10 +84,10 @@ test "an area prints its energy, its cost and its share" {
 
 test "an area's traps are printed together, and an area that loses nothing is printed too" {
   traps = [
-    plugged_in("Boiler house"),
-    leaking_in("Dryers"),
-    blowing_in("Presses", 6000.0),
-    leaking_in("Dryers"),
+    sample(area: "Boiler house", state: :plugged),
+    sample(state: :leaking),
+    sample(area: "Presses", hours: 6000.0),
+    sample(state: :leaking),
   ]
 
   expect printed_list(traps) == [
@@ -105,33 +96,33 @@ test "an area's traps are printed together, and an area that loses nothing is pr
     "Boiler house: 0.0 GJ, cost 0.00, 0.0% of the loss",
   ]
 
-  expect printed_list([plugged_in("Tank farm"), plugged_in("Dryers")]) == [
+  expect printed_list([sample(area: "Tank farm", state: :plugged), sample(state: :plugged)]) == [
     "Tank farm: 0.0 GJ, cost 0.00, 0.0% of the loss",
     "Dryers: 0.0 GJ, cost 0.00, 0.0% of the loss",
   ]
 }
 
 test "each share is rounded by itself" {
-  thirds = printed_list([blowing_in("Presses"), blowing_in("Dryers"), blowing_in("Tank farm")])
+  thirds = printed_list([sample(area: "Presses"), sample(), sample(area: "Tank farm")])
   expect thirds.count(line => line.ends_with(", 33.3% of the loss")) == 3
 
-  halves = printed_list([blowing_in("Dryers"), blowing_in("Presses", 8001.0)])
+  halves = printed_list([sample(), sample(area: "Presses", hours: 8001.0)])
   expect halves.count(line => line.ends_with(", 50.0% of the loss")) == 2
 }
 
 test "a small share, energy or cost doesn't print as zero" {
-  expect printed_list([blowing_in("Lab", 1.0), blowing_in("Dryers")]) == [
+  expect printed_list([sample(area: "Lab", hours: 1.0), sample()]) == [
     "Dryers: 586.4 GJ, cost 7330.14, 100.0% of the loss",
     "Lab: 0.1 GJ, cost 0.92, <0.1% of the loss",
   ]
 
-  expect printed_list([blowing_in("Lab", 0.001)])
+  expect printed_list([sample(area: "Lab", hours: 0.001)])
     == ["Lab: <0.1 GJ, cost <0.01, 100.0% of the loss"]
 }
 
 test "a measured area prints the flag too, if its share rests on another area's guess" {
-  guess = Trap { ..guessed_in("Tank farm"), state: :leaking }
-  expect printed_list([guess, blowing_in("Dryers")]) == [
+  guess = with_guess(sample(area: "Tank farm", state: :leaking))
+  expect printed_list([guess, sample()]) == [
     "Dryers: 586.4 GJ, cost 7330.14, 80.0% of the loss (orifice assumed)",
     "Tank farm: 146.6 GJ, cost 1832.54, 20.0% of the loss (orifice assumed)",
   ]
@@ -142,8 +133,8 @@ type Line = Int where 1 <= it <= 6
 data Visit { line: Line, state: State, is_guessed: Bool }
 
 fn Visit.trap(self) -> Trap {
-  area = "Line {@line}"
-  Trap { ..if @is_guessed { guessed_in(area) } else { blowing_in(area) }, state: @state }
+  trap = sample(area: "Line {@line}", state: @state)
+  if @is_guessed { with_guess(trap) } else { trap }
 }
 
 test "any list matches one that's worked by hand" (visits: List<Visit>) {

@@ -1,22 +1,38 @@
 const gas_fired = Plant { steam_kj_per_kg: 2700.0, boiler_efficiency: 0.8, fuel_price_per_gj: 10.0 }
 
-// A 3 mm trap that's blowing through from 7 bar gauge to the open air.
-fn blowing_trap() -> Trap {
+// README.md's D-1, unless an argument says otherwise. It goes from 7 to 0.5 bar gauge, through a
+// measured 3 mm on DN15.
+fn sample(
+  tag: Str = "D-1",
+  area: Str = "Dryers",
+  state: State = :blowing_through,
+  hours: Hours = 8000.0,
+  repair_cost: Money? = 400,
+  duty: Duty = :drip,
+) -> Trap {
   Trap {
-    tag: "T-1",
-    area: "Dryers",
-    state: :blowing_through,
+    tag,
+    area,
+    state,
     inlet: Pressure.bar_gauge(7.0),
-    return_line: Pressure.bar_gauge(0.0),
-    hours_per_year: 8000.0,
+    return_line: Pressure.bar_gauge(0.5),
+    hours_per_year: hours,
     orifice: Orifice.millimeters(3.0),
+    connection: :dn15,
+    duty,
+    repair_cost,
   }
+}
+
+// Forgets the trap's orifice, and assumes one. The guess for DN15 is the 3 mm that D-1 has.
+fn with_guess(trap: Trap, connection: Connection? = :dn15) -> Trap {
+  assume_nominal_orifice(Trap { ..trap, orifice: none, connection })
 }
 
 fn is_near(value: F64, expected: F64) -> Bool { (value - expected).abs() <= 0.002 * expected }
 
 test "a blowing trap's year is as worked by hand" {
-  loss = estimate(blowing_trap(), gas_fired).loss
+  loss = estimate(Trap { ..sample(), return_line: Pressure.bar_gauge(0.0) }, gas_fired).loss
   expect is_near(loss.live_kg, 157_640.0)  // 19.705 kg/h
   expect is_near(loss.flash_kg, 70_160.0)  // 8.77 kg/h
   expect is_near(loss.energy_gj, 615.1)
@@ -25,7 +41,7 @@ test "a blowing trap's year is as worked by hand" {
 
 test "another plant's energy and cost are as worked by hand, from the same steam" {
   oil_fired = Plant { steam_kj_per_kg: 2350.0, boiler_efficiency: 0.65, fuel_price_per_gj: 23.0 }
-  loss = estimate(blowing_trap(), oil_fired).loss
+  loss = estimate(Trap { ..sample(), return_line: Pressure.bar_gauge(0.0) }, oil_fired).loss
   expect is_near(loss.live_kg, 157_640.0) and is_near(loss.flash_kg, 70_160.0)
   expect is_near(loss.energy_gj, 535.3)  // 227.8 tonnes at 2.35 GJ each
   expect is_near(loss.cost, 18_942.0)    // 823.6 GJ of fuel
@@ -76,12 +92,12 @@ fn agrees(value: F64, expected: F64) -> Bool {
 }
 
 test "a leaking trap loses a quarter of what a blowing one does" {
-  blowing = estimate(blowing_trap(), gas_fired).loss
-  expect estimate(Trap { ..blowing_trap(), state: :leaking }, gas_fired).loss == blowing / 4
+  blowing = estimate(sample(), gas_fired).loss
+  expect estimate(sample(state: :leaking), gas_fired).loss == blowing / 4
 }
 
 test "loss goes by the hours, and by the orifice's area" {
-  trap = blowing_trap()
+  trap = sample()
   loss = estimate(trap, gas_fired).loss
   expect estimate(Trap { ..trap, hours_per_year: 4000.0 }, gas_fired).loss == loss / 2
   expect estimate(Trap { ..trap, hours_per_year: 0.0 }, gas_fired).loss == no_loss
@@ -90,35 +106,33 @@ test "loss goes by the hours, and by the orifice's area" {
 
 test "a plugged trap loses nothing, whatever its pressures" {
   return_line = Pressure.bar_gauge(each(0.0, 7.0, 9.0))
-  expect estimate(Trap { ..blowing_trap(), state: :plugged, return_line }, gas_fired).loss
-    == no_loss
+  expect estimate(Trap { ..sample(state: :plugged), return_line }, gas_fired).loss == no_loss
 }
 
 test "nothing is lost without a pressure difference" {
-  trap = Trap { ..blowing_trap(), return_line: Pressure.bar_gauge(7.0) }
+  trap = Trap { ..sample(), return_line: Pressure.bar_gauge(7.0) }
   expect estimate(trap, gas_fired).loss == no_loss
 }
 
 test "a trap that loses live steam across a few pascals loses flash steam too" {
   (inlet, return_line) = each((801_326, 801_325), (10_000_010, 10_000_000))
-  trap = Trap { ..blowing_trap(), inlet: pressure(inlet), return_line: pressure(return_line) }
+  trap = Trap { ..sample(), inlet: pressure(inlet), return_line: pressure(return_line) }
   expect "{estimate(trap, gas_fired)}".contains(" kg live, <1 kg flash")
   expect estimate(trap, gas_fired).loss.flash_kg > 0.0
 }
 
 test "a trap with an unknown orifice is refused, in any state" {
-  trap = Trap { ..blowing_trap(), state: each(State.all), orifice: none }
-  expect estimate(trap, gas_fired) fails Refusal { tag: "T-1", reason: :unknown_orifice }
+  trap = Trap { ..sample(state: each(State.all)), orifice: none }
+  expect estimate(trap, gas_fired) fails Refusal { tag: "D-1", reason: :unknown_orifice }
 }
 
 test "an open trap whose pressures are the wrong way round is refused" {
   trap = Trap {
-    ..blowing_trap(),
-    state: each(State.blowing_through, State.leaking),
+    ..sample(state: each(State.blowing_through, State.leaking)),
     return_line: Pressure.bar_gauge(7.1),
   }
 
-  expect estimate(trap, gas_fired) fails Refusal { tag: "T-1", reason: :return_above_inlet }
+  expect estimate(trap, gas_fired) fails Refusal { tag: "D-1", reason: :return_above_inlet }
 }
 
 test "a printed refusal names its trap and says why" {
@@ -212,52 +226,47 @@ test "a boiler's steam heat is in range in kJ/kg, and in no other usual unit" (h
 test "a steam heat at either end of its range is accepted, and priced" {
   (heat, cost) = each((1500.0, "4072.30"), (4000.0, "10859.47"))
   plant = Plant { ..gas_fired, steam_kj_per_kg: try KjPerKg.of(heat) }
-  expect estimate(dryer_trap(), plant).loss.cost.to_fixed(2) == cost
+  expect estimate(sample(), plant).loss.cost.to_fixed(2) == cost
 }
 
-fn unsized_trap() -> Trap { Trap { ..blowing_trap(), orifice: none, connection: :dn15 } }
-
 test "a connection size alone doesn't get a trap estimated" {
-  expect estimate(unsized_trap(), gas_fired) fails Refusal { reason: :unknown_orifice, .. }
+  expect estimate(Trap { ..sample(), orifice: none }, gas_fired) fails Refusal {
+    reason: :unknown_orifice,
+    ..,
+  }
 }
 
 test "an assumed orifice gives the same loss as a measured one of its size, but flagged" {
-  assumed = estimate(assume_nominal_orifice(unsized_trap()), gas_fired)
-  known = estimate(blowing_trap(), gas_fired)
+  assumed = estimate(with_guess(sample()), gas_fired)
+  known = estimate(sample(), gas_fired)
   expect assumed.loss == known.loss
   expect assumed.is_assumed and not known.is_assumed
 }
 
 test "each connection has its nominal orifice" {
-  traps =
-    Connection.all.map(connection => assume_nominal_orifice(Trap { ..unsized_trap(), connection }))
+  traps = Connection.all.map(connection => with_guess(sample(), connection))
   expect traps.filter_map(trap => trap.orifice?.diameter) == [3.0, 5.0, 7.5, 9.0, 10.0, 12.5]
 }
 
 test "a measured orifice is never replaced" {
-  trap = Trap { ..blowing_trap(), connection: :dn50 }
+  trap = Trap { ..sample(), connection: :dn50 }
   expect assume_nominal_orifice(trap) == trap
 }
 
 test "nothing is assumed without a connection size" {
-  trap = assume_nominal_orifice(Trap { ..unsized_trap(), connection: none })
+  trap = with_guess(sample(), connection: none)
   expect estimate(trap, gas_fired) fails Refusal { reason: :unknown_orifice, .. }
 }
 
 test "assuming again after a connection is corrected gives the new connection's size" {
-  corrected = Trap { ..assume_nominal_orifice(unsized_trap()), connection: :dn50 }
+  corrected = Trap { ..with_guess(sample()), connection: :dn50 }
   expect assume_nominal_orifice(corrected).orifice
     == Orifice { diameter: 12.5, is_assumed: true, assumed_for: :dn50 }
 }
 
 test "assuming again after a connection is struck out gets the trap refused" {
-  struck_out = Trap { ..assume_nominal_orifice(unsized_trap()), connection: none }
+  struck_out = Trap { ..with_guess(sample()), connection: none }
   expect assume_nominal_orifice(struck_out).refusal() == Reason.unknown_orifice
-}
-
-// README.md's example, with its connection recorded.
-fn dryer_trap() -> Trap {
-  Trap { ..blowing_trap(), tag: "D-1", return_line: Pressure.bar_gauge(0.5), connection: :dn15 }
 }
 
 fn swapped(trap: Trap) -> Trap {
@@ -271,10 +280,22 @@ fn printed(trap: Trap) -> Text {
 }
 
 test "a trap is a drip trap unless it's recorded as a process trap" {
-  expect printed(dryer_trap()) == "157642 kg live, 59548 kg flash, 586.4 GJ, cost 7330.14"
-  expect printed(Trap { ..dryer_trap(), duty: :process })
+  // This is written out, since `sample` sets every field that has a default.
+  trap = Trap {
+    tag: "D-1",
+    area: "Dryers",
+    state: :blowing_through,
+    inlet: Pressure.bar_gauge(7.0),
+    return_line: Pressure.bar_gauge(0.5),
+    hours_per_year: 8000.0,
+    orifice: Orifice.millimeters(3.0),
+  }
+
+  expect trap.connection is none and trap.repair_cost is none
+  expect printed(trap) == "157642 kg live, 59548 kg flash, 586.4 GJ, cost 7330.14"
+  expect printed(sample(duty: :process))
     == "101341 kg live, 102082 kg flash, 549.2 GJ, cost 6865.52"
-  expect printed(Trap { ..dryer_trap(), duty: :process, state: :plugged })
+  expect printed(sample(state: :plugged, duty: :process))
     == "0 kg live, 0 kg flash, 0.0 GJ, cost 0.00"
 }
 
@@ -292,7 +313,7 @@ test "any process trap loses 9/14 of a drip trap's live steam, and 12/7 of its f
 const too_wide = "trap D-1 has an orifice at least as wide as its connection"
 
 test "an open trap whose orifice is as wide as its connection, or wider, is refused" {
-  trap = Trap { ..dryer_trap(), state: each(State.blowing_through, State.leaking) }
+  trap = sample(state: each(State.blowing_through, State.leaking))
   expect printed(Trap { ..trap, orifice: Orifice.inches(3.0) }) == too_wide
   expect printed(Trap { ..trap, orifice: Orifice.millimeters(15.0) }) == too_wide
   expect printed(Trap { ..trap, orifice: Orifice.inches(1.0), connection: :dn25 }) == too_wide
@@ -304,77 +325,68 @@ test "a connection's width is its DN number in millimeters" {
 }
 
 test "an orifice that's narrower than its connection is accepted, however slightly" {
-  expect printed(Trap { ..dryer_trap(), orifice: Orifice.millimeters(14.9) })
+  expect printed(Trap { ..sample(), orifice: Orifice.millimeters(14.9) })
     .ends_with("cost 180818.27")
-  expect Trap { ..dryer_trap(), orifice: Orifice.inches(0.5) }.refusal() is none
+  expect Trap { ..sample(), orifice: Orifice.inches(0.5) }.refusal() is none
 }
 
 test "an orifice's width isn't checked if the trap is plugged, or has no connection recorded" {
-  trap = Trap { ..dryer_trap(), orifice: Orifice.inches(3.0) }
+  trap = Trap { ..sample(), orifice: Orifice.inches(3.0) }
   expect printed(Trap { ..trap, connection: none }).ends_with("cost 4729113.19")
   expect printed(Trap { ..trap, state: :plugged }) == "0 kg live, 0 kg flash, 0.0 GJ, cost 0.00"
 }
 
 test "a trap is refused for its width before its pressures" {
-  trap = swapped(dryer_trap())
+  trap = swapped(sample())
   expect printed(Trap { ..trap, orifice: Orifice.millimeters(20.0) }) == too_wide
   expect printed(trap) == "trap D-1 passes steam, but its return pressure is above its inlet"
 }
 
 test "a survey is refused for a wide orifice that comes before an unknown one" {
   traps = [
-    Trap { ..dryer_trap(), tag: "A" },
-    Trap { ..dryer_trap(), tag: "B", orifice: Orifice.millimeters(20.0), connection: :dn20 },
-    Trap { ..dryer_trap(), tag: "C", orifice: none },
+    sample("A"),
+    Trap { ..sample("B"), orifice: Orifice.millimeters(20.0), connection: :dn20 },
+    Trap { ..sample("C"), orifice: none },
   ]
 
   expect survey(traps, gas_fired) fails refusal
     and "{refusal}" == "trap B has an orifice at least as wide as its connection"
 }
 
-fn guessed_trap() -> Trap {
-  assume_nominal_orifice(Trap { ..dryer_trap(), orifice: none })
-}
-
 const stale_guess = "trap D-1 has an orifice that was assumed for another connection"
 
 test "a guess is refused in any state once its connection is changed or struck out" {
-  trap = Trap { ..guessed_trap(), state: each(State.all) }
+  trap = Trap { ..with_guess(sample()), state: each(State.all) }
   expect printed(Trap { ..trap, connection: :dn50 }) == stale_guess
   expect printed(Trap { ..trap, connection: none }) == stale_guess
 }
 
 test "a trap with a corrected connection is estimated once it's assumed again" {
-  expect printed(assume_nominal_orifice(Trap { ..guessed_trap(), connection: :dn50 }))
+  expect printed(assume_nominal_orifice(Trap { ..with_guess(sample()), connection: :dn50 }))
     == "2736834 kg live, 1033814 kg flash, 10180.8 GJ, cost 127259.38 (orifice assumed)"
 }
 
 test "a guess can be copied only to a trap with the same connection" {
-  next = Trap { ..dryer_trap(), tag: "D-2", orifice: guessed_trap().orifice }
+  next = Trap { ..sample("D-2"), orifice: with_guess(sample()).orifice }
   expect printed(next).ends_with("cost 7330.14 (orifice assumed)")
   expect printed(Trap { ..next, connection: :dn20 })
     == "trap D-2 has an orifice that was assumed for another connection"
 }
 
 test "a trap is refused for its guess before its pressures" {
-  expect printed(Trap { ..swapped(guessed_trap()), connection: :dn20 }) == stale_guess
+  expect printed(Trap { ..swapped(with_guess(sample())), connection: :dn20 }) == stale_guess
 }
 
 test "a printed estimate shows its flag, even when the loss is zero" {
   nothing = "0 kg live, 0 kg flash, 0.0 GJ, cost 0.00"
-  expect "{estimate(Trap { ..blowing_trap(), state: :plugged }, gas_fired)}" == nothing
+  expect "{estimate(sample(state: :plugged), gas_fired)}" == nothing
 
-  plugged = assume_nominal_orifice(Trap { ..unsized_trap(), state: :plugged })
+  plugged = with_guess(sample(state: :plugged))
   expect "{estimate(plugged, gas_fired)}" == "{nothing} (orifice assumed)"
 }
 
 test "a small loss doesn't print like a plugged trap's" {
-  trap = Trap {
-    ..blowing_trap(),
-    state: :leaking,
-    hours_per_year: 1.0,
-    orifice: Orifice.millimeters(0.4),
-  }
+  trap = Trap { ..sample(state: :leaking, hours: 1.0), orifice: Orifice.millimeters(0.4) }
 
   expect "{estimate(trap, gas_fired)}" == "<1 kg live, <1 kg flash, <0.1 GJ, cost <0.01"
 }
@@ -405,14 +417,14 @@ fn numbered(traps: [Trap]) -> List<Trap> {
 
 test "an assumed orifice flags its own area and the total, and no other area" {
   traps = [
-    Trap { ..blowing_trap(), area: "Dryers" },
-    assume_nominal_orifice(Trap { ..unsized_trap(), area: "Boiler house", state: :plugged }),
-    Trap { ..blowing_trap(), area: "Dryers" },
-    Trap { ..blowing_trap(), area: "Boiler house" },
+    sample(),
+    with_guess(sample(area: "Boiler house", state: :plugged)),
+    sample(),
+    sample(area: "Boiler house"),
   ]
 
   found = survey(numbered(traps), gas_fired)
-  one = estimate(blowing_trap(), gas_fired).loss
+  one = estimate(sample(), gas_fired).loss
   expect found.traps.map(trap => trap.is_assumed) == [false, true, false, false]
   expect found.areas.keys() == ["Dryers", "Boiler house"]
   expect found.areas["Dryers"] == Estimate { loss: one * 2, is_assumed: false }
@@ -422,7 +434,7 @@ test "an assumed orifice flags its own area and the total, and no other area" {
 
 test "areas keep their exact names, in the order that they first appear" {
   names: List<Text> = ["Yard", "dryer", "Dryers", "Presses ", ""]
-  traps = (names + names.reversed()).map(area => Trap { ..blowing_trap(), area })
+  traps = (names + names.reversed()).map(area => sample(area: area))
   found = survey(numbered(traps), gas_fired)
   expect found.areas.keys() == names
   expect found.areas.all((_, area) => area.loss == found.traps[0].loss * 2)
@@ -435,9 +447,9 @@ test "a survey of no traps loses nothing" {
 
 test "a survey is refused for its first trap that can't be estimated" {
   traps = [
-    blowing_trap(),
-    Trap { ..unsized_trap(), tag: "T-2" },
-    Trap { ..unsized_trap(), tag: "T-3" },
+    sample(),
+    Trap { ..sample("T-2"), orifice: none },
+    Trap { ..sample("T-3"), orifice: none },
   ]
   expect survey(traps, gas_fired) fails Refusal { tag: "T-2", reason: :unknown_orifice }
 }
@@ -447,72 +459,78 @@ fn survey_refusal(traps: [Trap]) -> Text {
   "accepted"
 }
 
-fn season(hours_per_year: Hours) -> Trap { Trap { ..dryer_trap(), hours_per_year } }
-
 const over_a_year = "trap D-1 has more hours than a year"
 const no_tag = "a trap has no tag"
 
 test "a survey is refused once one trap's hours come to 8785, in any state" {
-  last = Trap { ..season(3785.0), state: each(State.all) }
-  expect survey_refusal([dryer_trap(), dryer_trap()]) == over_a_year
-  expect survey_refusal([season(5000.0), last]) == over_a_year
-  expect survey_refusal([season(2500.0), blowing_trap(), last, season(2500.0)]) == over_a_year
+  last = sample(state: each(State.all), hours: 3785.0)
+  expect survey_refusal([sample(), sample()]) == over_a_year
+  expect survey_refusal([sample(hours: 5000.0), last]) == over_a_year
+  expect survey_refusal([sample(hours: 2500.0), sample("T-1"), last, sample(hours: 2500.0)])
+    == over_a_year
 }
 
 test "a trap's hours may come to anything under 8785, even by a repeat" {
-  expect survey_refusal([season(5000.0), season(each(3784.0, 3784.999))]) == "accepted"
-  expect survey_refusal([season(4000.0), season(4000.0)]) == "accepted"
+  expect survey_refusal([sample(hours: 5000.0), sample(hours: each(3784.0, 3784.999))])
+    == "accepted"
+  expect survey_refusal([sample(hours: 4000.0), sample(hours: 4000.0)]) == "accepted"
 }
 
 test "the same tag in another area is another trap, with its own hours" {
-  found = survey([dryer_trap(), Trap { ..dryer_trap(), area: "Presses" }], gas_fired)
+  found = survey([sample(), sample(area: "Presses")], gas_fired)
   expect found.total.loss.cost.to_fixed(2) == "14660.28"
 }
 
 test "a trap whose tag is empty or white space is refused in a survey, but not by itself" {
-  trap = Trap { ..dryer_trap(), tag: each("", "  ", "\t\r\n", "\u{a0}", " \u{3000}") }
+  trap = sample(each("", "  ", "\t\r\n", "\u{a0}", " \u{3000}"))
   expect survey_refusal([trap]) == no_tag
   expect trap.refusal() is none and printed(trap).ends_with("cost 7330.14")
 }
-
-fn named(tag: Str, area: Str) -> Trap { Trap { ..season(4000.0), tag, area } }
 
 fn spelled_two_ways(tag: Str) -> Text { "trap {tag} has a tag or area that's spelled two ways" }
 
 test "a survey is refused for an area that's spelled two ways" {
   area = each("dryers", "Dryers ", " DRYERS\t", "Dryers\u{a0}")
-  expect survey_refusal([dryer_trap(), named("D-2", area)]) == spelled_two_ways("D-2")
-  expect survey_refusal([named("D-1", area), named("D-1", "Dryers")]) == spelled_two_ways("D-1")
+  expect survey_refusal([sample(), sample("D-2", area: area, hours: 4000.0)])
+    == spelled_two_ways("D-2")
+  expect survey_refusal([sample(area: area, hours: 4000.0), sample(hours: 4000.0)])
+    == spelled_two_ways("D-1")
 }
 
 test "a survey is refused for a tag that's spelled two ways in one area, but not in two" {
   tag = each("d-1", " D-1")
-  expect survey_refusal([season(4000.0), named(tag, "Dryers")]) == spelled_two_ways(tag)
-  expect survey_refusal([season(4000.0), named(tag, "Presses")]) == "accepted"
+  expect survey_refusal([sample(hours: 4000.0), sample(tag, hours: 4000.0)])
+    == spelled_two_ways(tag)
+  expect survey_refusal([sample(hours: 4000.0), sample(tag, area: "Presses", hours: 4000.0)])
+    == "accepted"
 }
 
 test "names that differ in any other way don't clash" {
   (a, b) = each(("Dryers", "Dryer"), ("Tank farm", "Tank  farm"), ("Étuve", "étuve"), ("[", "\{"))
-  expect survey([named("D-1", a), named("D-2", b)], gas_fired).areas.keys() == [a, b]
-  expect survey_refusal([named(a, "Dryers"), named(b, "Dryers")]) == "accepted"
+  expect survey(
+    [sample(area: a, hours: 4000.0), sample("D-2", area: b, hours: 4000.0)],
+    gas_fired,
+  ).areas.keys() == [a, b]
+  expect survey_refusal([sample(a, hours: 4000.0), sample(b, hours: 4000.0)]) == "accepted"
 }
 
 test "a record is refused for having no tag before its spelling, and for that before its hours" {
-  expect survey_refusal([dryer_trap(), named("", "dryers")]) == no_tag
-  expect survey_refusal([dryer_trap(), named("d-1", "Dryers")]) == spelled_two_ways("d-1")
-  expect survey_refusal([dryer_trap(), named("D-1", "dryers")]) == spelled_two_ways("D-1")
+  expect survey_refusal([sample(), sample("", area: "dryers", hours: 4000.0)]) == no_tag
+  expect survey_refusal([sample(), sample("d-1", hours: 4000.0)]) == spelled_two_ways("d-1")
+  expect survey_refusal([sample(), sample(area: "dryers", hours: 4000.0)])
+    == spelled_two_ways("D-1")
 }
 
 test "a trap that can't be estimated is refused before any earlier record that's at fault" {
-  unknown = Trap { ..dryer_trap(), tag: "Y", orifice: none }
-  second = Trap { ..dryer_trap(), tag: each("D-1", "", "d-1") }
-  expect survey_refusal([dryer_trap(), second, unknown]) == "trap Y has an orifice of unknown size"
+  unknown = Trap { ..sample("Y"), orifice: none }
+  second = sample(each("D-1", "", "d-1"))
+  expect survey_refusal([sample(), second, unknown]) == "trap Y has an orifice of unknown size"
 }
 
 test "a survey is otherwise refused at its first record that's at fault" {
-  untagged = Trap { ..dryer_trap(), tag: "" }
-  expect survey_refusal([dryer_trap(), dryer_trap(), untagged]) == over_a_year
-  expect survey_refusal([dryer_trap(), untagged, dryer_trap()]) == no_tag
+  untagged = sample("")
+  expect survey_refusal([sample(), sample(), untagged]) == over_a_year
+  expect survey_refusal([sample(), untagged, sample()]) == no_tag
 }
 
 // A name is a word in some style, so two clash just if they have one word and different styles.
@@ -548,11 +566,14 @@ fn Entry.hours(self) -> Hours {
 test "any survey is refused at its first record that's spelled two ways or passes a year" (
   entries: List<Entry>,
 ) {
-  traps = entries.map(entry => Trap {
-    ..named(entry.tag.written(), entry.area.written()),
-    state: entry.state,
-    hours_per_year: entry.hours(),
-  })
+  traps = entries.map(
+    entry => sample(
+      entry.tag.written(),
+      area: entry.area.written(),
+      state: entry.state,
+      hours: entry.hours(),
+    )
+  )
 
   expect survey_refusal(traps) == plain_refusal(entries)
 }
@@ -579,11 +600,11 @@ fn plain_refusal(entries: [Entry]) -> Text {
 test "a large survey of the costliest traps there can be still adds up" {
   plant = Plant { steam_kj_per_kg: 4000.0, boiler_efficiency: 0.01, fuel_price_per_gj: 1e15 }
   trap = Trap {
-    ..blowing_trap(),
+    ..sample(hours: 8784.0),
     inlet: pressure(21_800_000),
     return_line: pressure(612),
-    hours_per_year: 8784.0,
     orifice: Orifice.millimeters(1000.0),
+    connection: none,
   }
 
   traps = List.filled_by(10_000, i => Trap { ..trap, area: "Line {i % 100}" })
@@ -629,7 +650,7 @@ fn plain_total(traps: [Trap], plant: Plant) -> Estimate {
 test "no loss rises as the pressures close in, a pascal at a time" {
   (inlet, return_line) =
     each((801_325, 101_325), (801_325, 400_000), (801_325, 740_000), (21_800_000, 21_798_000))
-  var trap = Trap { ..blowing_trap(), inlet: pressure(inlet), return_line: pressure(return_line) }
+  var trap = Trap { ..sample(), inlet: pressure(inlet), return_line: pressure(return_line) }
   for step in 0..2000 {
     before = estimate(trap, gas_fired).loss
     if step % 2 == 0 {
@@ -644,7 +665,7 @@ test "no loss rises as the pressures close in, a pascal at a time" {
 }
 
 test "easing one trap's pressures lowers its area's total and the survey's, and no other" {
-  traps = numbered([blowing_trap(), Trap { ..blowing_trap(), area: "Yard" }, blowing_trap()])
+  traps = numbered([sample(), sample(area: "Yard"), sample()])
   eased = Trap { ..traps[2], inlet: Pressure.bar_gauge(6.0), return_line: Pressure.bar_gauge(1.0) }
   before = survey(traps, gas_fired)
   after = survey([traps[0], traps[1], eased], gas_fired)
@@ -660,7 +681,7 @@ fn pressure(pascals: Int) -> Pressure { Pressure.bar_absolute(F64(pascals) / 1e5
 test "an efficiency at either end of its range is accepted, and priced" {
   (efficiency, cost) = each((0.01, "586411.21"), (1.2, "4886.76"))
   plant = Plant { ..gas_fired, boiler_efficiency: try Efficiency.of(efficiency) }
-  expect estimate(dryer_trap(), plant).loss.cost.to_fixed(2) == cost
+  expect estimate(sample(), plant).loss.cost.to_fixed(2) == cost
 }
 
 test "an efficiency, a fuel price or a number of hours that's just past its range is out of it" {
@@ -671,19 +692,19 @@ test "an efficiency, a fuel price or a number of hours that's just past its rang
 
 test "a smaller pressure difference at a higher inlet pressure can lose more" {
   (inlet, return_line) = (Pressure.bar_gauge(20.0), Pressure.bar_gauge(15.0))
-  trap = Trap { ..dryer_trap(), inlet, return_line }
+  trap = Trap { ..sample(), inlet, return_line }
   expect printed(trap) == "309082 kg live, 31332 kg flash, 919.1 GJ, cost 11488.98"
-  expect estimate(trap, gas_fired).loss.cost > estimate(dryer_trap(), gas_fired).loss.cost
+  expect estimate(trap, gas_fired).loss.cost > estimate(sample(), gas_fired).loss.cost
 }
 
 test "an area's name may be empty, and then clashes with one that's only white space" {
-  traps = [Trap { ..dryer_trap(), area: "" }, Trap { ..dryer_trap(), tag: "D-2", area: " " }]
+  traps = [sample(area: ""), sample("D-2", area: " ")]
   expect survey_refusal(traps[..1]) == "accepted"
   expect survey_refusal(traps) == "trap D-2 has a tag or area that's spelled two ways"
 }
 
 test "a zero-width space isn't white space, so it makes another area" {
-  traps = [dryer_trap(), Trap { ..dryer_trap(), tag: "D-2", area: "Dryers\u{200b}" }]
+  traps = [sample(), sample("D-2", area: "Dryers\u{200b}")]
   expect survey(traps, gas_fired).worst_first().map(area => "{area}") == [
     "Dryers: 586.4 GJ, cost 7330.14, 50.0% of the loss",
     "Dryers\u{200b}: 586.4 GJ, cost 7330.14, 50.0% of the loss",
