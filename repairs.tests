@@ -2,13 +2,13 @@ fn repair_of(trap: Trap) -> Repair { plan([trap], gas_fired).repairs[0] }
 
 fn tags(repairs: [Repair]) -> Text { repairs.map(repair => repair.tag).join(" ") }
 
-fn cost_of(saving: Estimate) -> Text { saving.loss.cost.to_fixed(2) }
+fn printed_cost(saving: Estimate) -> Text { saving.loss.cost.to_fixed(2) }
 
 test "a repair saves a trap's live steam, and none of its flash steam" {
   trap = sample()
-  expect cost_of(estimate(trap, gas_fired)) == "7330.14"
+  expect printed_cost(estimate(trap, gas_fired)) == "7330.14"
   expect "{repair_of(trap).saving}" == "157642 kg live, 0 kg flash, 425.6 GJ, cost 5320.41"
-  expect cost_of(repair_of(Trap { ..trap, duty: :process }).saving) == "3420.26"
+  expect printed_cost(repair_of(Trap { ..trap, duty: :process }).saving) == "3420.26"
   expect repair_of(Trap { ..trap, state: :plugged }).saving.loss == no_loss
 }
 
@@ -37,14 +37,15 @@ test "a small saving or payback doesn't print as zero" {
     == "A: repair 0, saves <0.01 a year, pays back in 0.0 months"
 }
 
-fn saving_of(cost: F64) -> Estimate {
+// A saving of this much money a year.
+fn worth(cost: F64) -> Estimate {
   Estimate { loss: Loss { ..no_loss, cost }, is_assumed: false }
 }
 
 test "1200 months is the longest payback" {
-  expect payback(400, saving_of(4.0)) == 1200.0
-  expect payback(400, saving_of(4.0.nextafter(0.0))) is none
-  expect payback(1_000_000_000_000, saving_of(5e-324)) is none
+  expect payback(400, worth(4.0)) == 1200.0
+  expect payback(400, worth(4.0.nextafter(0.0))) is none
+  expect payback(1_000_000_000_000, worth(5e-324)) is none
 }
 
 test "nothing pays back if fuel is free, not even a free repair" {
@@ -61,7 +62,7 @@ fn summer() -> Trap { sample(state: :leaking, hours: 3000.0) }
 test "records with the same tag and area are one repair" {
   expect plan([winter(), summer()], gas_fired).repairs is [repair]
     and repair.cost == 400
-    and cost_of(repair.saving) == "3824.04"
+    and printed_cost(repair.saving) == "3824.04"
     and repair.payback_months()?.to_fixed(1) == "1.3"
 }
 
@@ -78,34 +79,29 @@ test "a repair is flagged if any of its records has an assumed orifice, even a p
   expect not repair_of(winter()).saving.is_assumed
 }
 
-fn refusal_of(traps: [Trap]) -> Text {
-  _ = plan(traps, gas_fired) catch refusal { return "{refusal}" }
-  "accepted"
-}
-
 test "a plan gets its survey's refusal before any for a repair cost" {
-  expect refusal_of([sample("X", repair_cost: none), Trap { ..sample("Y"), orifice: none }])
+  expect verdict(:plan, [sample("X", repair_cost: none), Trap { ..sample("Y"), orifice: none }])
     == "trap Y has an orifice of unknown size"
 }
 
 test "a plan is refused for a trap's hours or a missing tag, before any repair cost" {
   trap = sample()
   last = Trap { ..trap, hours_per_year: 3785.0, state: each(State.all) }
-  expect refusal_of([trap, trap]) == over_a_year
-  expect refusal_of([winter(), last]) == over_a_year
-  expect refusal_of([sample("X", repair_cost: none), trap, trap]) == over_a_year
-  expect refusal_of([sample("")]) == no_tag and refusal_of([sample("  ")]) == no_tag
+  expect verdict(:plan, [trap, trap]) == over_a_year
+  expect verdict(:plan, [winter(), last]) == over_a_year
+  expect verdict(:plan, [sample("X", repair_cost: none), trap, trap]) == over_a_year
+  expect verdict(:plan, [sample("")]) == no_tag and verdict(:plan, [sample("  ")]) == no_tag
 }
 
 test "a plan is refused if one trap's seasons spell its tag or its area two ways" {
-  expect refusal_of([winter(), Trap { ..summer(), area: "Dryers " }]) == spelled_two_ways("D-1")
-  expect refusal_of([winter(), Trap { ..summer(), tag: "d-1" }]) == spelled_two_ways("d-1")
+  expect verdict(:plan, [winter(), Trap { ..summer(), area: "Dryers " }]) == spelled_two_ways("D-1")
+  expect verdict(:plan, [winter(), Trap { ..summer(), tag: "d-1" }]) == spelled_two_ways("d-1")
 }
 
 test "a plan counts a whole leap year for each trap" {
   expect plan([winter(), Trap { ..winter(), hours_per_year: 3784.0 }], gas_fired).repairs
       is [repair]
-    and cost_of(repair.saving) == "5841.81"
+    and printed_cost(repair.saving) == "5841.81"
 
   trap = sample()
   expect plan([trap, Trap { ..trap, area: "Presses" }], gas_fired).total.spend == 800
@@ -113,19 +109,19 @@ test "a plan counts a whole leap year for each trap" {
 
 test "only a plan needs repair costs" {
   trap = sample("X", state: each(State.all), repair_cost: none)
-  expect refusal_of([trap]) == "trap X has no repair cost"
+  expect verdict(:plan, [trap]) == "trap X has no repair cost"
   expect survey([trap], gas_fired).total == estimate(trap, gas_fired)
   expect survey([winter(), Trap { ..summer(), repair_cost: 450 }], gas_fired).traps.size == 2
 }
 
 test "a plan is refused at the first record whose repair cost is missing or different" {
   dearer = Trap { ..summer(), repair_cost: 450 }
-  expect refusal_of([winter(), dearer]) == "trap D-1 has two different repair costs"
-  expect refusal_of([winter(), dearer, sample("X", repair_cost: none)])
+  expect verdict(:plan, [winter(), dearer]) == "trap D-1 has two different repair costs"
+  expect verdict(:plan, [winter(), dearer, sample("X", repair_cost: none)])
     == "trap D-1 has two different repair costs"
-  expect refusal_of([winter(), sample("X", repair_cost: none), dearer])
+  expect verdict(:plan, [winter(), sample("X", repair_cost: none), dearer])
     == "trap X has no repair cost"
-  expect refusal_of([winter(), Trap { ..summer(), repair_cost: none }])
+  expect verdict(:plan, [winter(), Trap { ..summer(), repair_cost: none }])
     == "trap D-1 has no repair cost"
 }
 
@@ -161,7 +157,7 @@ test "a trap that's plugged in any season comes first, and still saves its other
   plugged = Trap { ..summer(), state: :plugged }
   seasons: List<Trap> = each([winter(), plugged], [plugged, winter()])
   repairs = plan([sample("C")] + seasons, gas_fired).repairs
-  expect tags(repairs) == "D-1 C" and cost_of(repairs[0].saving) == "3325.25"
+  expect tags(repairs) == "D-1 C" and printed_cost(repairs[0].saving) == "3325.25"
 }
 
 test "plugged traps, and those that never pay back, keep the order of their first records" {
@@ -210,14 +206,11 @@ test "a budget of nothing covers a free repair, unless it never pays back" {
 
 test "a plugged trap with no hours doesn't count as plugged, and is deferred" {
   budget: Money? = each(some(Money(450)), none)
-  planned = plan(
-    [sample("P", state: :plugged, hours: each(0.0, -0.0), repair_cost: 450), sample()],
-    gas_fired,
-    budget,
-  )
+  idle = sample("P", state: :plugged, hours: each(0.0, -0.0), repair_cost: 450)
+  planned = plan([idle, sample()], gas_fired, budget)
   expect tags(planned.repairs) == "D-1 P" and chosen(planned) == "D-1"
   expect not planned.repairs[1].is_plugged
-  expect planned.total.spend == 400 and cost_of(planned.total.saving) == "5320.41"
+  expect planned.total.spend == 400 and printed_cost(planned.total.saving) == "5320.41"
 }
 
 test "a plugged season with no hours doesn't move a trap up" {
@@ -229,8 +222,8 @@ test "a plugged trap with any hours comes first, so a larger budget can save les
   traps = [sample("P", state: :plugged, hours: each(1.0, 5e-324), repair_cost: 450), sample()]
   planned = plan(traps, gas_fired, 450)
   expect tags(planned.repairs) == "P D-1" and chosen(planned) == "P"
-  expect planned.total.spend == 450 and cost_of(planned.total.saving) == "0.00"
-  expect cost_of(plan(traps, gas_fired, 449).total.saving) == "5320.41"
+  expect planned.total.spend == 450 and printed_cost(planned.total.saving) == "0.00"
+  expect printed_cost(plan(traps, gas_fired, 449).total.saving) == "5320.41"
 }
 
 test "paybacks that are equal on paper go by the larger saving, and an hour more breaks the tie" {
@@ -239,7 +232,7 @@ test "paybacks that are equal on paper go by the larger saving, and an hour more
   traps: List<Trap> = [sample("S", hours: hours_per_year, repair_cost: 75), sample("L")]
   planned = plan(each(traps, traps.reversed()), gas_fired, 400)
   expect tags(planned.repairs) == order and chosen(planned) == first
-  expect cost_of(planned.total.saving) == saved
+  expect printed_cost(planned.total.saving) == saved
 }
 
 // A trap whose repair pays back in this many months. Its saving goes by its repair cost.
@@ -264,7 +257,7 @@ test "paybacks tie if they round to the same millionth of a month, and are read 
 
 fn summary(totals: Totals) -> Text {
   months = totals.payback_months()?.to_fixed(1) else "never"
-  savings = "saving {cost_of(totals.saving)}, deferred {cost_of(totals.deferred_saving)}"
+  savings = "saving {printed_cost(totals.saving)}, deferred {printed_cost(totals.deferred_saving)}"
   "spend {totals.spend}, {savings}, payback {months}"
 }
 
@@ -295,18 +288,18 @@ test "a deferred guess flags the deferred savings that include it, and the plan"
   expect tags(planned.repairs) == "C G" and chosen(planned) == "C"
   expect planned.areas.keys() == ["Tank farm", "Dryers"]
   expect summary(planned.total) == "spend 400, saving 5320.41, deferred 14778.90, payback 0.9"
-  expect flags(planned.total) == (false, true)
-  expect flags(planned.areas["Tank farm"]) == (false, true)
-  expect flags(planned.areas["Dryers"]) == (false, false)
+  expect saving_flags(planned.total) == (false, true)
+  expect saving_flags(planned.areas["Tank farm"]) == (false, true)
+  expect saving_flags(planned.areas["Dryers"]) == (false, false)
   expect planned.is_assumed
 }
 
 test "a chosen guess flags the chosen savings that include it, and the plan" {
   guess = with_guess(sample("G", area: "Tank farm", repair_cost: 2000), :dn20)
   planned = plan([guess, sample("C")], gas_fired)
-  expect flags(planned.total) == (true, false)
-  expect flags(planned.areas["Tank farm"]) == (true, false)
-  expect flags(planned.areas["Dryers"]) == (false, false)
+  expect saving_flags(planned.total) == (true, false)
+  expect saving_flags(planned.areas["Tank farm"]) == (true, false)
+  expect saving_flags(planned.areas["Dryers"]) == (false, false)
   expect planned.is_assumed
 }
 
@@ -325,31 +318,32 @@ test "an area that loses the budget to a guess can be told from one that loses i
 }
 
 // The flags of Dryers' totals, Tank farm's and the whole plan's.
-fn totals_flags(planned: Plan) -> List<Bool> {
+fn area_and_overall_flags(planned: Plan) -> List<Bool> {
   (planned.areas.values() + [planned.total]).map(totals => totals.is_assumed)
 }
 
 test "with a budget, a guess flags all the totals, but no saving or repair that leaves it out" {
   planned = plan(rivals(), gas_fired, 400)
-  expect chosen(planned) == "G" and cost_of(planned.total.saving) == "14778.90"
-  expect totals_flags(planned) == [true, true, true]
-  expect flags(planned.areas["Dryers"]) == (false, false)
+  expect chosen(planned) == "G" and printed_cost(planned.total.saving) == "14778.90"
+  expect area_and_overall_flags(planned) == [true, true, true]
+  expect saving_flags(planned.areas["Dryers"]) == (false, false)
   expect planned.repairs.map(repair => repair.saving.is_assumed) == [true, false]
-  expect totals_flags(plan(rivals(), gas_fired, each(0, 1_000_000))) == [true, true, true]
+  expect area_and_overall_flags(plan(rivals(), gas_fired, each(0, 1_000_000))) == [true, true, true]
 }
 
 test "with no budget, a guess flags only the totals that cover it" {
   planned = plan(rivals(), gas_fired)
-  expect chosen(planned) == "G D-1" and totals_flags(planned) == [false, true, true]
+  expect chosen(planned) == "G D-1" and area_and_overall_flags(planned) == [false, true, true]
 }
 
 test "a plan with a budget and no guess has nothing flagged" {
   planned = plan(rivals(Orifice.millimeters(2.0)), gas_fired, 400)
   expect chosen(planned) == "D-1" and planned.areas["Dryers"].spend == 400
-  expect totals_flags(planned) == [false, false, false] and not planned.is_assumed
+  expect area_and_overall_flags(planned) == [false, false, false] and not planned.is_assumed
 }
 
-fn flags(totals: Totals) -> (Bool, Bool) {
+// The flags of the chosen saving and the deferred one.
+fn saving_flags(totals: Totals) -> (Bool, Bool) {
   (totals.saving.is_assumed, totals.deferred_saving.is_assumed)
 }
 
@@ -405,7 +399,7 @@ test "any plan matches one that's worked by hand" (
 
   expected = plain_plan(traps, budget)
   expect planned.repairs == expected
-  expect planned.total == plain_totals(expected, traps)
+  expect planned.total == plain_plan_totals(expected, traps)
   expect planned.is_assumed == traps.any(trap => trap.orifice?.is_assumed == true)
 
   var names = List<Text>()
@@ -413,7 +407,7 @@ test "any plan matches one that's worked by hand" (
   expect planned.areas.keys() == names
   for name, area in planned.areas {
     deciding = traps.filter(trap => budget is not none or trap.area == name)
-    expect area == plain_totals(expected.filter(repair => repair.area == name), deciding)
+    expect area == plain_plan_totals(expected.filter(repair => repair.area == name), deciding)
   }
 }
 
@@ -496,7 +490,7 @@ fn plain_saving(trap: Trap) -> Estimate {
 }
 
 // `deciding` is the records that have a say in these repairs.
-fn plain_totals(repairs: [Repair], deciding: [Trap]) -> Totals {
+fn plain_plan_totals(repairs: [Repair], deciding: [Trap]) -> Totals {
   made = repairs.filter(repair => repair.is_chosen)
   deferred = repairs.filter(repair => not repair.is_chosen)
   Totals {
@@ -567,7 +561,7 @@ test "any repair saves no more than its records lose, at any plant" (
 
 test "a spend that's too large for an Int still has a payback" {
   spend: i128 = 10_000_000 * i128(1_000_000_000_000)
-  expect payback(spend, saving_of(1e19)) == 12.0
+  expect payback(spend, worth(1e19)) == 12.0
 }
 
 test "an open trap with no pressure difference saves nothing, isn't plugged, and is deferred" {
@@ -599,5 +593,5 @@ test "shares count flash steam, so the worst area needn't have the most to save"
 
   planned = plan(traps, gas_fired, 400)
   expect tags(planned.repairs) == "D-1 P-1" and chosen(planned) == "D-1"
-  expect planned.repairs.map(repair => cost_of(repair.saving)) == ["5320.41", "4655.35"]
+  expect planned.repairs.map(repair => printed_cost(repair.saving)) == ["5320.41", "4655.35"]
 }

@@ -142,7 +142,7 @@ test "any list matches one that's worked by hand" (visits: List<Visit>) {
   areas = listed(traps)
   expect names_of(areas) == plain_order(traps)
 
-  whole = plain_total(traps, gas_fired).loss.energy_gj
+  whole = plain_loss(traps, gas_fired).loss.energy_gj
   for area in areas {
     expect area.total == plain_area(area.name, traps)
     expect agrees(area.share * whole, 100.0 * area.total.loss.energy_gj)
@@ -168,7 +168,7 @@ fn plain_order(traps: [Trap]) -> List<Text> {
 }
 
 fn plain_area(name: Str, traps: [Trap]) -> Estimate {
-  plain_total(traps.filter(trap => trap.area == name), gas_fired)
+  plain_loss(traps.filter(trap => trap.area == name), gas_fired)
 }
 
 test "any survey's shares fall, add up to 100 or are all 0, and print their flag" (

@@ -230,10 +230,8 @@ test "a steam heat at either end of its range is accepted, and priced" {
 }
 
 test "a connection size alone doesn't get a trap estimated" {
-  expect estimate(Trap { ..sample(), orifice: none }, gas_fired) fails Refusal {
-    reason: :unknown_orifice,
-    ..,
-  }
+  trap = Trap { ..sample(), orifice: none, connection: :dn15 }
+  expect estimate(trap, gas_fired) fails Refusal { reason: :unknown_orifice, .. }
 }
 
 test "an assumed orifice gives the same loss as a measured one of its size, but flagged" {
@@ -454,8 +452,15 @@ test "a survey is refused for its first trap that can't be estimated" {
   expect survey(traps, gas_fired) fails Refusal { tag: "T-2", reason: :unknown_orifice }
 }
 
-fn survey_refusal(traps: [Trap]) -> Text {
-  _ = survey(traps, gas_fired) catch refusal { return "{refusal}" }
+type Call = survey | plan
+
+// Returns the call's printed refusal of these records, or "accepted".
+fn verdict(call: Call, traps: [Trap]) -> Text {
+  match call {
+    :survey => _ = survey(traps, gas_fired) catch refusal { return "{refusal}" }
+    :plan => _ = plan(traps, gas_fired) catch refusal { return "{refusal}" }
+  }
+
   "accepted"
 }
 
@@ -464,16 +469,16 @@ const no_tag = "a trap has no tag"
 
 test "a survey is refused once one trap's hours come to 8785, in any state" {
   last = sample(state: each(State.all), hours: 3785.0)
-  expect survey_refusal([sample(), sample()]) == over_a_year
-  expect survey_refusal([sample(hours: 5000.0), last]) == over_a_year
-  expect survey_refusal([sample(hours: 2500.0), sample("T-1"), last, sample(hours: 2500.0)])
+  expect verdict(:survey, [sample(), sample()]) == over_a_year
+  expect verdict(:survey, [sample(hours: 5000.0), last]) == over_a_year
+  expect verdict(:survey, [sample(hours: 2500.0), sample("T-1"), last, sample(hours: 2500.0)])
     == over_a_year
 }
 
 test "a trap's hours may come to anything under 8785, even by a repeat" {
-  expect survey_refusal([sample(hours: 5000.0), sample(hours: each(3784.0, 3784.999))])
+  expect verdict(:survey, [sample(hours: 5000.0), sample(hours: each(3784.0, 3784.999))])
     == "accepted"
-  expect survey_refusal([sample(hours: 4000.0), sample(hours: 4000.0)]) == "accepted"
+  expect verdict(:survey, [sample(hours: 4000.0), sample(hours: 4000.0)]) == "accepted"
 }
 
 test "the same tag in another area is another trap, with its own hours" {
@@ -483,7 +488,7 @@ test "the same tag in another area is another trap, with its own hours" {
 
 test "a trap whose tag is empty or white space is refused in a survey, but not by itself" {
   trap = sample(each("", "  ", "\t\r\n", "\u{a0}", " \u{3000}"))
-  expect survey_refusal([trap]) == no_tag
+  expect verdict(:survey, [trap]) == no_tag
   expect trap.refusal() is none and printed(trap).ends_with("cost 7330.14")
 }
 
@@ -491,46 +496,43 @@ fn spelled_two_ways(tag: Str) -> Text { "trap {tag} has a tag or area that's spe
 
 test "a survey is refused for an area that's spelled two ways" {
   area = each("dryers", "Dryers ", " DRYERS\t", "Dryers\u{a0}")
-  expect survey_refusal([sample(), sample("D-2", area: area, hours: 4000.0)])
+  expect verdict(:survey, [sample(), sample("D-2", area: area, hours: 4000.0)])
     == spelled_two_ways("D-2")
-  expect survey_refusal([sample(area: area, hours: 4000.0), sample(hours: 4000.0)])
+  expect verdict(:survey, [sample(area: area, hours: 4000.0), sample(hours: 4000.0)])
     == spelled_two_ways("D-1")
 }
 
 test "a survey is refused for a tag that's spelled two ways in one area, but not in two" {
   tag = each("d-1", " D-1")
-  expect survey_refusal([sample(hours: 4000.0), sample(tag, hours: 4000.0)])
+  expect verdict(:survey, [sample(hours: 4000.0), sample(tag, hours: 4000.0)])
     == spelled_two_ways(tag)
-  expect survey_refusal([sample(hours: 4000.0), sample(tag, area: "Presses", hours: 4000.0)])
+  expect verdict(:survey, [sample(hours: 4000.0), sample(tag, area: "Presses", hours: 4000.0)])
     == "accepted"
 }
 
 test "names that differ in any other way don't clash" {
   (a, b) = each(("Dryers", "Dryer"), ("Tank farm", "Tank  farm"), ("Étuve", "étuve"), ("[", "\{"))
-  expect survey(
-    [sample(area: a, hours: 4000.0), sample("D-2", area: b, hours: 4000.0)],
-    gas_fired,
-  ).areas.keys() == [a, b]
-  expect survey_refusal([sample(a, hours: 4000.0), sample(b, hours: 4000.0)]) == "accepted"
+  expect survey([sample(area: a), sample("D-2", area: b)], gas_fired).areas.keys() == [a, b]
+  expect verdict(:survey, [sample(a), sample(b)]) == "accepted"
 }
 
 test "a record is refused for having no tag before its spelling, and for that before its hours" {
-  expect survey_refusal([sample(), sample("", area: "dryers", hours: 4000.0)]) == no_tag
-  expect survey_refusal([sample(), sample("d-1", hours: 4000.0)]) == spelled_two_ways("d-1")
-  expect survey_refusal([sample(), sample(area: "dryers", hours: 4000.0)])
+  expect verdict(:survey, [sample(), sample("", area: "dryers", hours: 4000.0)]) == no_tag
+  expect verdict(:survey, [sample(), sample("d-1", hours: 4000.0)]) == spelled_two_ways("d-1")
+  expect verdict(:survey, [sample(), sample(area: "dryers", hours: 4000.0)])
     == spelled_two_ways("D-1")
 }
 
 test "a trap that can't be estimated is refused before any earlier record that's at fault" {
   unknown = Trap { ..sample("Y"), orifice: none }
   second = sample(each("D-1", "", "d-1"))
-  expect survey_refusal([sample(), second, unknown]) == "trap Y has an orifice of unknown size"
+  expect verdict(:survey, [sample(), second, unknown]) == "trap Y has an orifice of unknown size"
 }
 
 test "a survey is otherwise refused at its first record that's at fault" {
   untagged = sample("")
-  expect survey_refusal([sample(), sample(), untagged]) == over_a_year
-  expect survey_refusal([sample(), untagged, sample()]) == no_tag
+  expect verdict(:survey, [sample(), sample(), untagged]) == over_a_year
+  expect verdict(:survey, [sample(), untagged, sample()]) == no_tag
 }
 
 // A name is a word in some style, so two clash just if they have one word and different styles.
@@ -563,22 +565,17 @@ fn Entry.hours(self) -> Hours {
   if @quarters == 4 { 8784.0 } else { 2196.25 * F64(@quarters) }
 }
 
+fn Entry.trap(self) -> Trap {
+  sample(@tag.written(), area: @area.written(), state: @state, hours: @hours())
+}
+
 test "any survey is refused at its first record that's spelled two ways or passes a year" (
   entries: List<Entry>,
 ) {
-  traps = entries.map(
-    entry => sample(
-      entry.tag.written(),
-      area: entry.area.written(),
-      state: entry.state,
-      hours: entry.hours(),
-    )
-  )
-
-  expect survey_refusal(traps) == plain_refusal(entries)
+  expect verdict(:survey, entries.map(entry => entry.trap())) == plain_verdict(entries)
 }
 
-fn plain_refusal(entries: [Entry]) -> Text {
+fn plain_verdict(entries: [Entry]) -> Text {
   for at, entry in entries {
     tag = entry.tag.written()
     nearby = entries[..at].filter(other => other.area.word == entry.area.word)
@@ -624,15 +621,16 @@ test "totals match adding up each area's traps" (drawn: List<(Trap, Area, Orific
 
   found = survey(numbered(traps), plant)
   expect found.traps == traps.map(trap => estimate(trap, plant))
-  expect found.total == plain_total(traps, plant)
+  expect found.total == plain_loss(traps, plant)
   for area in Area.all {
     inside = traps.filter(trap => trap.area == area.name)
     expect found.areas.has(area.name) == not inside.is_empty()
-    if found.areas.get(area.name) is some(total) { expect total == plain_total(inside, plant) }
+    if found.areas.get(area.name) is some(total) { expect total == plain_loss(inside, plant) }
   }
 }
 
-fn plain_total(traps: [Trap], plant: Plant) -> Estimate {
+// What these traps lose together, added up a part at a time.
+fn plain_loss(traps: [Trap], plant: Plant) -> Estimate {
   losses = traps.map(trap => estimate(trap, plant).loss)
   Estimate {
     loss: Loss {
@@ -699,8 +697,8 @@ test "a smaller pressure difference at a higher inlet pressure can lose more" {
 
 test "an area's name may be empty, and then clashes with one that's only white space" {
   traps = [sample(area: ""), sample("D-2", area: " ")]
-  expect survey_refusal(traps[..1]) == "accepted"
-  expect survey_refusal(traps) == "trap D-2 has a tag or area that's spelled two ways"
+  expect verdict(:survey, traps[..1]) == "accepted"
+  expect verdict(:survey, traps) == "trap D-2 has a tag or area that's spelled two ways"
 }
 
 test "a zero-width space isn't white space, so it makes another area" {

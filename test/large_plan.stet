@@ -1,5 +1,6 @@
 // Plans 100,000 of the dearest repairs there can be, with a budget and without one.
-import traploss { Orifice, Plant, Pressure, Trap }
+import traploss { Plant, Trap }
+import ./large_survey { numbered_trap }
 
 const count = 100_000
 const trillion = 1_000_000_000_000
@@ -7,22 +8,13 @@ const trillion = 1_000_000_000_000
 // Fuel is dear enough here for every one of them to pay back.
 const plant = Plant { steam_kj_per_kg: 2700.0, boiler_efficiency: 0.8, fuel_price_per_gj: 1e12 }
 
-fn numbered_trap(number: Int) -> Trap {
-  Trap {
-    tag: "T-{number}",
-    area: "Line {number % 1000}",
-    state: if number % 10 == 0 { :plugged } else { :blowing_through },
-    inlet: Pressure.bar_gauge(7.0),
-    return_line: Pressure.bar_gauge(0.5),
-    hours_per_year: F64(1000 + number * 7919 % 7000),
-    orifice: Orifice.millimeters(3.0),
+fn main() -> u8 {
+  traps = List.filled_by(count, number => Trap {
+    ..numbered_trap(number, "Line {number % 1000}"),
     duty: if number % 3 == 0 { :process } else { :drip },
     repair_cost: trillion,
-  }
-}
+  })
 
-fn main() -> u8 {
-  traps = List.filled_by(count, number => numbered_trap(number))
   start = Clock.monotonic()
   whole = traploss.plan(traps, plant)
   took = Clock.monotonic() - start
