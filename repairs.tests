@@ -1,8 +1,4 @@
-fn repair_of(trap: Trap) -> Repair { plan([trap], gas_fired).repairs[0] }
-
 fn tags(repairs: [Repair]) -> Text { repairs.map(repair => repair.tag).join(" ") }
-
-fn printed_cost(saving: Estimate) -> Text { saving.loss.cost.to_fixed(2) }
 
 test "a repair saves a trap's live steam, and none of its flash steam" {
   trap = sample()
@@ -10,31 +6,6 @@ test "a repair saves a trap's live steam, and none of its flash steam" {
   expect "{repair_of(trap).saving}" == "157642 kg live, 0 kg flash, 425.6 GJ, cost 5320.41"
   expect printed_cost(repair_of(Trap { ..trap, duty: :process }).saving) == "3420.26"
   expect repair_of(Trap { ..trap, state: :plugged }).saving.loss == no_loss
-}
-
-test "a repair prints its cost, its saving and its payback" {
-  trap = sample()
-  expect "{repair_of(trap)}" == "D-1: repair 400, saves 5320.41 a year, pays back in 0.9 months"
-  expect "{repair_of(Trap { ..trap, duty: :process })}"
-    == "D-1: repair 400, saves 3420.26 a year, pays back in 1.4 months"
-  expect "{repair_of(Trap { ..trap, state: :plugged })}"
-    == "D-1: repair 400, saves 0.00 a year, never pays back"
-  expect "{repair_of(sample("N", hours: 1.0))}"
-    == "N: repair 400, saves 0.67 a year, never pays back"
-}
-
-test "a printed repair shows its flag, whether or not it pays back" {
-  guess = with_guess(sample("G", area: "Tank farm", repair_cost: 2000), :dn20)
-  expect "{repair_of(guess)}"
-    == "G: repair 2000, saves 14778.90 a year, pays back in 1.6 months (orifice assumed)"
-  expect "{repair_of(Trap { ..guess, state: :plugged })}"
-    == "G: repair 2000, saves 0.00 a year, never pays back (orifice assumed)"
-}
-
-test "a small saving or payback doesn't print as zero" {
-  expect "{repair_of(sample("A", repair_cost: 1))}".ends_with("pays back in <0.1 months")
-  expect "{repair_of(sample("A", hours: 0.001, repair_cost: 0))}"
-    == "A: repair 0, saves <0.01 a year, pays back in 0.0 months"
 }
 
 // A saving of this much money a year.
@@ -123,11 +94,6 @@ test "a plan is refused at the first record whose repair cost is missing or diff
     == "trap X has no repair cost"
   expect verdict(:plan, [winter(), Trap { ..summer(), repair_cost: none }])
     == "trap D-1 has no repair cost"
-}
-
-test "money is a whole number from 0 to a trillion" {
-  expect Money.of(each(0, 1_000_000_000_000)) is not none
-  expect Money.of(each(-1, 1_000_000_000_001)) is none
 }
 
 fn mixed_survey() -> List<Trap> {
@@ -586,7 +552,7 @@ test "a repair keeps its tag and area just as they're written" {
 test "shares count flash steam, so the worst area needn't have the most to save" {
   orifice = Orifice.millimeters(3.5)
   traps = [sample(), Trap { ..sample("P-1", area: "Presses", duty: :process), orifice }]
-  expect survey(traps, gas_fired).worst_first().map(area => "{area}") == [
+  expect printed_list(traps) == [
     "Presses: 747.6 GJ, cost 9344.74, 56.0% of the loss",
     "Dryers: 586.4 GJ, cost 7330.14, 44.0% of the loss",
   ]

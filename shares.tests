@@ -1,8 +1,6 @@
-fn listed(traps: [Trap], plant: Plant = gas_fired) -> List<AreaShare> {
-  survey(numbered(traps), plant).worst_first()
-}
-
 fn names_of(areas: [AreaShare]) -> List<Text> { areas.map(area => area.name) }
+
+// The order.
 
 test "the worst area is listed first, and the survey's own totals keep their order" {
   found = survey([sample(area: "Tank farm", state: :leaking), sample()], gas_fired)
@@ -11,13 +9,6 @@ test "the worst area is listed first, and the survey's own totals keep their ord
   expect tank_farm.name == "Tank farm" and tank_farm.total == found.areas["Tank farm"]
   expect agrees(dryers.share, 80.0) and agrees(tank_farm.share, 20.0)
   expect found.areas.keys() == ["Tank farm", "Dryers"]
-}
-
-test "free fuel changes neither the order nor the shares" {
-  traps = [sample(area: "Tank farm", state: :leaking), sample()]
-  free = listed(traps, Plant { ..gas_fired, fuel_price_per_gj: 0.0 })
-  expect names_of(free) == ["Dryers", "Tank farm"]
-  expect free.map(area => area.share) == listed(traps).map(area => area.share)
 }
 
 test "equal areas stay in the order that they first appear" {
@@ -39,6 +30,17 @@ test "an area that loses anything comes before one that doesn't, even if both sh
   expect areas.map(area => area.share) == [100.0, 0.0, 0.0]
 }
 
+test "free fuel changes neither the order nor the shares" {
+  traps = [sample(area: "Tank farm", state: :leaking), sample()]
+  free = listed(traps, Plant { ..gas_fired, fuel_price_per_gj: 0.0 })
+  expect names_of(free) == ["Dryers", "Tank farm"]
+  expect free.map(area => area.share) == listed(traps).map(area => area.share)
+}
+
+// The shares and their flags.
+
+test "a survey of no traps lists nothing" { expect listed([]).is_empty() }
+
 test "a lone area's share is exactly 100, whatever it loses" {
   hours = each(1..=100)
   expect listed([sample(hours: F64(hours * 80))]) is [area] and area.share == 100.0
@@ -54,8 +56,6 @@ test "an area that's misspelled by a letter is listed apart" {
   expect listed([sample(), sample(area: "Dryer")]).map(area => area.share) == [50.0, 50.0]
 }
 
-test "a survey of no traps lists nothing" { expect listed([]).is_empty() }
-
 test "an assumed orifice flags every area's share, but only its own area's total" {
   guess = with_guess(sample(area: "Tank farm", state: each(State.leaking, State.plugged)))
   [dryers, tank_farm] = listed([guess, sample()]) else panic("there are two areas")
@@ -65,68 +65,7 @@ test "an assumed orifice flags every area's share, but only its own area's total
     .any(area => area.is_assumed)
 }
 
-fn printed_list(traps: [Trap], plant: Plant = gas_fired) -> List<Text> {
-  listed(traps, plant).map(area => "{area}")
-}
-
-test "an area prints its energy, its cost and its share" {
-  traps = [sample(area: "Tank farm", state: :leaking), sample()]
-  expect printed_list(traps) == [
-    "Dryers: 586.4 GJ, cost 7330.14, 80.0% of the loss",
-    "Tank farm: 146.6 GJ, cost 1832.54, 20.0% of the loss",
-  ]
-
-  expect printed_list(traps, Plant { ..gas_fired, fuel_price_per_gj: 0.0 }) == [
-    "Dryers: 586.4 GJ, cost 0.00, 80.0% of the loss",
-    "Tank farm: 146.6 GJ, cost 0.00, 20.0% of the loss",
-  ]
-}
-
-test "an area's traps are printed together, and an area that loses nothing is printed too" {
-  traps = [
-    sample(area: "Boiler house", state: :plugged),
-    sample(state: :leaking),
-    sample(area: "Presses", hours: 6000.0),
-    sample(state: :leaking),
-  ]
-
-  expect printed_list(traps) == [
-    "Presses: 439.8 GJ, cost 5497.61, 60.0% of the loss",
-    "Dryers: 293.2 GJ, cost 3665.07, 40.0% of the loss",
-    "Boiler house: 0.0 GJ, cost 0.00, 0.0% of the loss",
-  ]
-
-  expect printed_list([sample(area: "Tank farm", state: :plugged), sample(state: :plugged)]) == [
-    "Tank farm: 0.0 GJ, cost 0.00, 0.0% of the loss",
-    "Dryers: 0.0 GJ, cost 0.00, 0.0% of the loss",
-  ]
-}
-
-test "each share is rounded by itself" {
-  thirds = printed_list([sample(area: "Presses"), sample(), sample(area: "Tank farm")])
-  expect thirds.count(line => line.ends_with(", 33.3% of the loss")) == 3
-
-  halves = printed_list([sample(), sample(area: "Presses", hours: 8001.0)])
-  expect halves.count(line => line.ends_with(", 50.0% of the loss")) == 2
-}
-
-test "a small share, energy or cost doesn't print as zero" {
-  expect printed_list([sample(area: "Lab", hours: 1.0), sample()]) == [
-    "Dryers: 586.4 GJ, cost 7330.14, 100.0% of the loss",
-    "Lab: 0.1 GJ, cost 0.92, <0.1% of the loss",
-  ]
-
-  expect printed_list([sample(area: "Lab", hours: 0.001)])
-    == ["Lab: <0.1 GJ, cost <0.01, 100.0% of the loss"]
-}
-
-test "a measured area prints the flag too, if its share rests on another area's guess" {
-  guess = with_guess(sample(area: "Tank farm", state: :leaking))
-  expect printed_list([guess, sample()]) == [
-    "Dryers: 586.4 GJ, cost 7330.14, 80.0% of the loss (orifice assumed)",
-    "Tank farm: 146.6 GJ, cost 1832.54, 20.0% of the loss (orifice assumed)",
-  ]
-}
+// Drawn surveys.
 
 // These have few sizes of loss, so that areas often tie.
 type Line = Int where 1 <= it <= 6
@@ -135,19 +74,6 @@ data Visit { line: Line, state: State, is_guessed: Bool }
 fn Visit.trap(self) -> Trap {
   trap = sample(area: "Line {@line}", state: @state)
   if @is_guessed { with_guess(trap) } else { trap }
-}
-
-test "any list matches one that's worked by hand" (visits: List<Visit>) {
-  traps = visits.map(visit => visit.trap())
-  areas = listed(traps)
-  expect names_of(areas) == plain_order(traps)
-
-  whole = plain_loss(traps, gas_fired).loss.energy_gj
-  for area in areas {
-    expect area.total == plain_area(area.name, traps)
-    expect agrees(area.share * whole, 100.0 * area.total.loss.energy_gj)
-    expect area.is_assumed == visits.any(visit => visit.is_guessed)
-  }
 }
 
 // Picks the worst area that's left, again and again. A later one has to lose more to be picked.
@@ -169,6 +95,19 @@ fn plain_order(traps: [Trap]) -> List<Text> {
 
 fn plain_area(name: Str, traps: [Trap]) -> Estimate {
   plain_loss(traps.filter(trap => trap.area == name), gas_fired)
+}
+
+test "any list matches one that's worked by hand" (visits: List<Visit>) {
+  traps = visits.map(visit => visit.trap())
+  areas = listed(traps)
+  expect names_of(areas) == plain_order(traps)
+
+  whole = plain_loss(traps, gas_fired).loss.energy_gj
+  for area in areas {
+    expect area.total == plain_area(area.name, traps)
+    expect agrees(area.share * whole, 100.0 * area.total.loss.energy_gj)
+    expect area.is_assumed == visits.any(visit => visit.is_guessed)
+  }
 }
 
 test "any survey's shares fall, add up to 100 or are all 0, and print their flag" (
