@@ -8,7 +8,7 @@ must not panic
 part orifices, refusals, estimates, losses
 
 // these report on many,
-part records, surveys, shares, repairs, printing
+part records, surveys, shares, repairs, plans, printing
 
 // and these are only for proofs.
 part terms, guarantees, lemmas/losses, lemmas/repairs

@@ -44,6 +44,11 @@ fn numbered(traps: [Trap]) -> List<Trap> {
 
 fn pressure(pascals: Int) -> Pressure { Pressure.bar_absolute(F64(pascals) / 1e5) }
 
+// D-1's year, as two records.
+fn winter() -> Trap { sample(hours: 5000.0) }
+
+fn summer() -> Trap { sample(state: :leaking, hours: 3000.0) }
+
 // Drawn traps.
 
 type Area = north | south | yard
@@ -103,7 +108,7 @@ fn printed_cost(saving: Estimate) -> Text { saving.loss.cost.to_fixed(2) }
 
 fn parts(loss: Loss) -> [F64; 4] { [loss.live_kg, loss.flash_kg, loss.energy_gj, loss.cost] }
 
-// Comparing them.
+// Checking them.
 
 fn is_near(value: F64, expected: F64) -> Bool { (value - expected).abs() <= 0.002 * expected }
 
@@ -124,6 +129,11 @@ fn plain_loss(traps: [Trap], plant: Plant) -> Estimate {
     },
     is_assumed: traps.any(trap => trap.orifice?.is_assumed == true),
   }
+}
+
+fn plain_payback(repair: Repair) -> F64 {
+  saved = repair.saving.loss.cost
+  if saved > 0.0 { 12.0 * F64(repair.cost) / saved } else { F64.infinity() }
 }
 
 // The ranges of what an auditor records.

@@ -1,0 +1,307 @@
+// Puts the repairs in order, chooses which to make, and totals them.
+
+part of traploss
+
+pub type Plan {
+  pub readonly repairs: List<Repair>,
+  pub readonly areas: Map<Text, Totals>,  // In the order that they first appear in the survey.
+  pub readonly total: Totals,
+
+  // A deferred trap's assumed orifice sets this too, since a guess can change what's chosen.
+  pub readonly is_assumed: Bool,
+}
+
+// What an area's repairs come to, or a whole plan's. The spend and the saving are the chosen ones'.
+pub type Totals {
+  pub readonly spend: i128,  // With no budget, ten million repairs could overflow an Int.
+  pub readonly saving: Estimate,
+  pub readonly deferred_saving: Estimate,
+
+  // With a budget, a guess in any area sets this, since it can change what's chosen in the others.
+  pub readonly is_assumed: Bool,
+}
+  claim @spend >= 0
+
+// Returns the chosen repairs' joint payback, or none if they never pay back.
+pub fn Totals.payback_months(self) -> Months? { payback(@spend, @saving) }
+
+// Returns every trap's repair, the most pressing first, and chooses those that the budget covers.
+// It's refused as the survey would be, and otherwise at the first record whose repair cost is
+// missing, or isn't the one that its trap already has.
+pub fn plan(traps: [Trap], plant: Plant, budget: Money? = none) -> Plan fails Refusal {
+  claim if survey(traps, plant) fails Refusal(first) { fails Refusal(refusal) and refusal == first }
+
+  claim if survey(traps, plant) returns _ { succeeds == has_costs_before(traps.size, traps) }
+  claim if survey(traps, plant) returns _ and fails Refusal(refusal) {
+    is_first_cost_refusal(refusal, traps)
+  }
+
+  claim if succeeds { counts_each_once(result.repairs, traps) }
+  claim if succeeds {
+    every repair in result.repairs { describes_its_records(repair, traps) }
+  }
+
+  // No repair saves more than a year's steam.
+  claim if succeeds {
+    every repair in result.repairs { hours_for(repair.tag, repair.area, traps) < 8785.0 }
+  }
+
+  // No trap is paid for under two spellings.
+  claim if succeeds {
+    every a in result.repairs {
+      every b in result.repairs {
+        not names_clash(a.area, b.area) and not (a.area == b.area and names_clash(a.tag, b.tag))
+      }
+    }
+  }
+
+  // A repair saves all of its records' live steam, and never more of anything than they lose.
+  claim if succeeds and survey(traps, plant) returns found {
+    every repair in result.repairs {
+      is_live_part(repair.saving, sum_for(repair.tag, repair.area, traps, found.traps))
+    }
+  }
+
+  // Its energy and cost are those of that steam, added up record by record.
+  claim if succeeds and survey(traps, plant) returns found {
+    every repair in result.repairs {
+      identical(
+        repair.saving,
+        sum_for(repair.tag, repair.area, traps, savings_of(found.traps, plant)),
+      )
+    }
+  }
+
+  claim if succeeds {
+    is_in_order(result.repairs) and follows_budget(result.repairs, budget)
+  }
+
+  // Nothing is spent on a trap that's out of service all year.
+  claim if succeeds {
+    every repair in result.repairs {
+      if repair.is_chosen { is_in_service(repair.tag, repair.area, traps) }
+    }
+  }
+
+  // It never spends more than its budget.
+  claim if succeeds and budget is some(limit) { spend_of(result.repairs) <= limit }
+
+  claim if succeeds { is_total_of(result.total, result.repairs) }
+  claim if succeeds {
+    every name, area in result.areas {
+      is_total_of(area, result.repairs.filter(repair => repair.area == name))
+    }
+  }
+
+  claim if succeeds {
+    every name: Text {
+      result.areas.has(name) == traps.any(trap => trap.area == name)
+    }
+  }
+
+  // No guess goes unflagged, and nothing else is flagged.
+  claim if succeeds { result.is_assumed == traps.any(has_assumed_orifice) }
+  claim if succeeds { result.total.is_assumed == traps.any(has_assumed_orifice) }
+  claim if succeeds {
+    every name, area in result.areas {
+      area.is_assumed == traps.any(
+        trap => has_assumed_orifice(trap) and (trap.area == name or budget is not none)
+      )
+    }
+  }
+
+  claim if succeeds { has_flags_of(result.repairs, traps) }
+
+  surveyed = survey(traps, plant)
+  savings = savings_of(surveyed.traps, plant)
+  var repairs = gather_repairs(traps, savings).values()
+  prove every repair in repairs {
+    is_live_part(repair.saving, sum_for(repair.tag, repair.area, traps, surveyed.traps))
+  } by {
+    sum_of_live_parts(repair.tag, repair.area, traps, savings, surveyed.traps)
+  }
+
+  prove every repair in repairs {
+    is_in_service(repair.tag, repair.area, traps) or repair.saving.loss.cost == 0.0
+  } by {
+    idle_traps_lose_nothing(repair.tag, repair.area, traps, surveyed.traps)
+  }
+
+  // These steps keep the search short, which matters to an importer, who gets no saved proofs.
+  prove counts_each_once(repairs, traps)
+  spec gathered = repairs
+  put_in_order(edit repairs)
+  proof reordering_counts_once(gathered, repairs, traps)
+  spec ordered = repairs
+  choose(edit repairs, budget)
+  proof choosing_keeps_order(ordered, repairs)
+  proof guesses_reach_their_repairs(repairs, traps)
+
+  // Only a budget lets one area's guess change another's repairs.
+  is_assumed = surveyed.total.is_assumed
+  (areas, total) = total_up(repairs, surveyed.areas.keys(), is_assumed and budget is not none)
+  Plan { repairs, areas, total, is_assumed }
+}
+
+fn put_in_order(edit repairs: [Repair]) {
+  proved require repairs.all_distinct(repair => repair.first_record)
+  claim is_permutation(repairs, old repairs) and is_in_order(repairs)
+
+  repairs.sort_by(repair => repair.rank())
+}
+
+// A plan is in the order of these. Plugged traps lead, since they flood equipment whatever they
+// save. Next come those that pay back, by the shortest payback and then the larger saving. Survey
+// order settles the rest.
+fn Repair.rank(self) -> (Int, F64, F64, Size) {
+  if @is_plugged { return (1, 0.0, 0.0, @first_record) }
+  months = @payback_months() else return (3, 0.0, 0.0, @first_record)
+
+  // In millionths of a month, so that a rounding error doesn't part paybacks that are equal on
+  // paper.
+  (2, (months * 1e6).round(), -@saving.loss.cost, @first_record)
+}
+
+// Going down the list, chooses each repair that's worth making and fits what's left of the budget.
+fn choose(edit repairs: [Repair], budget: Money?) {
+  claim every i, repair in repairs { is_same_repair(repair, (old repairs)[i]) }
+  claim follows_budget(repairs, budget)
+  claim if budget is some(limit) { spend_of(repairs) <= limit }
+
+  var left = budget
+  for at, edit repair in repairs {
+    invariant if budget is some(limit) {
+      left is some(money) and money == limit - spend_of(repairs[..at])
+    } else {
+      left is none
+    }
+
+    is_worthwhile = repair.is_plugged or repair.payback_months() is not none
+    repair.is_chosen =
+      is_worthwhile and (left is none or left is some(money) and repair.cost <= money)
+    if repair.is_chosen and left is some(money) { left = money - repair.cost }
+  }
+}
+
+// Returns the totals of each of these areas, in their order, and of all the repairs.
+fn total_up(repairs: [Repair], names: [Text], flags_all: Bool) -> (Map<Text, Totals>, Totals) {
+  claim is_total_of(result.1, repairs)
+  claim every name, area in result.0 {
+    is_total_of(area, repairs.filter(repair => repair.area == name))
+  }
+
+  claim result.1.is_assumed == (flags_all or repairs.any(repair => repair.saving.is_assumed))
+  claim every name, area in result.0 {
+    area.is_assumed
+      == (flags_all or repairs.any(repair => repair.area == name and repair.saving.is_assumed))
+  }
+
+  claim every name: Text {
+    result.0.has(name) == (names.has(name) or repairs.any(repair => repair.area == name))
+  }
+
+  zero = Totals.zero(is_assumed: flags_all)
+  var areas = Map<Text, Totals>(), total = zero
+  for at, name in names {
+    invariant every other: Text { areas.has(other) == names[..at].has(other) }
+    invariant every _, area in areas { identical(area, zero) }
+
+    areas[name] = zero
+  }
+
+  for at, repair in repairs {
+    invariant total.spend <= at * 1_000_000_000_000
+    invariant every _, area in areas { area.spend <= total.spend }
+    invariant is_total_of(total, repairs[..at])
+    invariant every name: Text {
+      is_total_of(areas.get(name) else zero, repairs[..at].filter(each => each.area == name))
+    }
+
+    invariant total.is_assumed == (flags_all or repairs[..at].any(each => each.saving.is_assumed))
+    invariant every name: Text {
+      (areas.get(name) else zero).is_assumed
+        == (flags_all or repairs[..at].any(each => each.area == name and each.saving.is_assumed))
+    }
+
+    invariant every name: Text {
+      areas.has(name) == (names.has(name) or repairs[..at].any(each => each.area == name))
+    }
+
+    edit area = areas.get_or_insert(repair.area, zero)
+    area = area.plus(repair)
+    total = total.plus(repair)
+  }
+
+  (areas, total)
+}
+
+fn Totals.zero(is_assumed: Bool) -> Totals {
+  Totals { spend: 0, saving: Estimate.zero(), deferred_saving: Estimate.zero(), is_assumed }
+}
+
+fn Totals.plus(self, repair: Repair) -> Totals {
+  proved require @spend <= 1 << 100
+
+  is_assumed = @is_assumed or repair.saving.is_assumed
+  if repair.is_chosen {
+    Totals { ..self, spend: @spend + repair.cost, saving: @saving.plus(repair.saving), is_assumed }
+  } else {
+    Totals { ..self, deferred_saving: @deferred_saving.plus(repair.saving), is_assumed }
+  }
+}
+
+// The claims above are written in these terms.
+
+spec fn is_in_order(repairs: [Repair]) -> Bool {
+  opaque
+  every later in 0..repairs.size {
+    every at in 0..later { belongs_before(repairs[at], repairs[later]) }
+  }
+}
+
+spec fn belongs_before(a: Repair, b: Repair) -> Bool {
+  is_earlier = a.first_record < b.first_record
+  if a.is_plugged or b.is_plugged { return a.is_plugged and (is_earlier or not b.is_plugged) }
+  a_months = a.payback_months() else return b.payback_months() is none and is_earlier
+  b_months = b.payback_months() else return true
+  (a_steps, b_steps) = ((a_months * 1_000_000.0).round(), (b_months * 1_000_000.0).round())
+  if a_steps != b_steps { return a_steps < b_steps }
+  if a.saving.loss.cost != b.saving.loss.cost { return a.saving.loss.cost > b.saving.loss.cost }
+  is_earlier
+}
+
+spec fn is_same_repair(repair: Repair, other: Repair) -> Bool {
+  identical(repair, Repair { ..other, is_chosen: repair.is_chosen })
+}
+
+spec fn follows_budget(repairs: [Repair], budget: Money?) -> Bool {
+  every at, repair in repairs {
+    repair.is_chosen
+      == ((repair.is_plugged or repair.payback_months() is not none)
+        and if budget is some(limit) {
+          spend_of(repairs[..at]) + repair.cost <= limit
+        } else {
+          true
+        })
+  }
+}
+
+spec fn spend_of(repairs: [Repair]) -> Int {
+  repairs.sum(repair => if repair.is_chosen { Int(repair.cost) } else { 0 })
+}
+
+spec fn is_total_of(totals: Totals, repairs: [Repair]) -> Bool {
+  totals.spend == spend_of(repairs)
+    and identical(totals.saving, sum_saved(repairs, true))
+    and identical(totals.deferred_saving, sum_saved(repairs, false))
+    and totals.saving.is_assumed == repairs.any(each => each.is_chosen and each.saving.is_assumed)
+    and totals.deferred_saving.is_assumed
+      == repairs.any(each => not each.is_chosen and each.saving.is_assumed)
+}
+
+// Adds up the savings of the repairs that are chosen, or of those that aren't.
+spec fn sum_saved(repairs: [Repair], is_chosen: Bool) -> Estimate {
+  last = repairs.last() else return Estimate.zero()
+  before = sum_saved(repairs[..repairs.size - 1], is_chosen)
+  if last.is_chosen == is_chosen { before.plus(last.saving) } else { before }
+}
