@@ -31,9 +31,12 @@ pub fn Totals.payback_months(self) -> Months? { payback(@spend, @saving) }
 pub fn plan(traps: [Trap], plant: Plant, budget: Money? = none) -> Plan fails Refusal {
   claim if survey(traps, plant) fails Refusal(first) { fails Refusal(refusal) and refusal == first }
 
-  claim if survey(traps, plant) returns _ { succeeds == has_costs_before(traps.size, traps) }
+  claim if survey(traps, plant) returns _ {
+    succeeds == passes_before(traps.size, traps, cost_fault)
+  }
+
   claim if survey(traps, plant) returns _ and fails Refusal(refusal) {
-    is_first_cost_refusal(refusal, traps)
+    is_first_fault(refusal, traps, cost_fault)
   }
 
   claim if succeeds { counts_each_once(result.repairs, traps) }

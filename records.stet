@@ -8,8 +8,8 @@ const too_many_hours = 8785.0
 // Fails at the first record that has no tag, spells a name another way than an earlier record did,
 // or takes its trap's hours past a year.
 fn check_records(traps: [Trap]) fails Refusal {
-  claim succeeds == is_sound_before(traps.size, traps)
-  claim if fails Refusal(refusal) { is_first_record_refusal(refusal, traps) }
+  claim succeeds == passes_before(traps.size, traps, record_fault)
+  claim if fails Refusal(refusal) { is_first_fault(refusal, traps, record_fault) }
   claim if succeeds {
     every trap in traps { hours_for(trap.tag, trap.area, traps) < 8785.0 }
   }
@@ -18,7 +18,7 @@ fn check_records(traps: [Trap]) fails Refusal {
   var areas = Map<Text, Text>(), tags = Map<(Text, Text), Text>()
   var hours = Map<(Text, Text), F64>()
   for at, trap in traps {
-    invariant is_sound_before(at, traps)
+    invariant passes_before(at, traps, record_fault)
     invariant every each in traps[..at] {
       areas.get(plain_form(each.area)) == each.area
         and tags.get((plain_form(each.tag), each.area)) == each.tag
@@ -62,20 +62,6 @@ spec fn record_fault(trap: Trap, earlier: [Trap]) -> Reason? {
   if any other in earlier { records_clash(trap, other) } { return :spelled_two_ways }
   if hours_for(trap.tag, trap.area, earlier) + trap.hours_per_year >= 8785.0 { return :over_a_year }
   none
-}
-
-spec fn is_sound_before(end: Int, traps: [Trap]) -> Bool {
-  every at, trap in traps {
-    if at < end { record_fault(trap, traps[..at]) is none }
-  }
-}
-
-spec fn is_first_record_refusal(refusal: Refusal, traps: [Trap]) -> Bool {
-  any at, trap in traps {
-    is_sound_before(at, traps)
-      and refusal.tag == trap.tag
-      and record_fault(trap, traps[..at]) == refusal.reason
-  }
 }
 
 spec fn has_no_tag(trap: Trap) -> Bool { unicode.trim(trap.tag).is_empty() }

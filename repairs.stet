@@ -51,13 +51,13 @@ fn Estimate.live_steam_alone(self, plant: Plant) -> Estimate {
 // Makes one repair for each tag and area, from the records and what each of them would save.
 fn gather_repairs(traps: [Trap], savings: [Estimate]) -> Map<(Text, Text), Repair> fails Refusal {
   proved require savings.size == traps.size
-  claim succeeds == has_costs_before(traps.size, traps)
-  claim if fails Refusal(refusal) { is_first_cost_refusal(refusal, traps) }
+  claim succeeds == passes_before(traps.size, traps, cost_fault)
+  claim if fails Refusal(refusal) { is_first_fault(refusal, traps, cost_fault) }
   claim if succeeds { is_gathered_from(result, traps, savings) }
 
   var repairs = Map<(Text, Text), Repair>()
   for at, trap in traps {
-    invariant has_costs_before(at, traps)
+    invariant passes_before(at, traps, cost_fault)
     invariant every i in 0..at { repairs.has((traps[i].tag, traps[i].area)) }
     invariant every key, repair in repairs {
       key == (repair.tag, repair.area) and describes_its_records(repair, traps[..at])
@@ -115,20 +115,6 @@ spec fn cost_fault(trap: Trap, earlier: [Trap]) -> Reason? {
   }
 
   if differs { :two_repair_costs } else { none }
-}
-
-spec fn has_costs_before(end: Int, traps: [Trap]) -> Bool {
-  every at, trap in traps {
-    if at < end { cost_fault(trap, traps[..at]) is none }
-  }
-}
-
-spec fn is_first_cost_refusal(refusal: Refusal, traps: [Trap]) -> Bool {
-  any at, trap in traps {
-    has_costs_before(at, traps)
-      and refusal.tag == trap.tag
-      and cost_fault(trap, traps[..at]) == refusal.reason
-  }
 }
 
 // The repair has the place, the cost and the state that its records give it.

@@ -16,12 +16,13 @@ pub type Survey {
 // get a trap or an area miscounted.
 pub fn survey(traps: [Trap], plant: Plant) -> Survey fails Refusal {
   claim fails
-    == (traps.any(trap => trap.refusal() is not none) or not is_sound_before(traps.size, traps))
+    == (traps.any(trap => trap.refusal() is not none)
+      or not passes_before(traps.size, traps, record_fault))
   claim if fails Refusal(refusal) {
     if traps.first_where(trap => trap.refusal() is not none) is some(first) {
       is_refusal_of(refusal, first)
     } else {
-      is_first_record_refusal(refusal, traps)
+      is_first_fault(refusal, traps, record_fault)
     }
   }
 

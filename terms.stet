@@ -92,3 +92,22 @@ spec fn sum_for(tag: Text, area: Text, traps: [Trap], estimates: [Estimate]) -> 
     before
   }
 }
+
+// `fault` says what's wrong with a record, given the records before it.
+spec fn passes_before(end: Int, traps: [Trap], fault: fn(Trap, [Trap]) -> Reason?) -> Bool {
+  every at, trap in traps {
+    if at < end { fault(trap, traps[..at]) is none }
+  }
+}
+
+spec fn is_first_fault(
+  refusal: Refusal,
+  traps: [Trap],
+  fault: fn(Trap, [Trap]) -> Reason?,
+) -> Bool {
+  any at, trap in traps {
+    passes_before(at, traps, fault)
+      and refusal.tag == trap.tag
+      and fault(trap, traps[..at]) == refusal.reason
+  }
+}
