@@ -46,7 +46,7 @@ pub fn plan(traps: [Trap], plant: Plant, budget: Money? = none) -> Plan fails Re
 
   // No repair saves more than a year's steam.
   claim if succeeds {
-    every repair in result.repairs { hours_for(repair.tag, repair.area, traps) < 8785.0 }
+    every repair in result.repairs { hours_for(repair.id(), traps) < 8785.0 }
   }
 
   // No trap is paid for under two spellings.
@@ -61,17 +61,14 @@ pub fn plan(traps: [Trap], plant: Plant, budget: Money? = none) -> Plan fails Re
   // A repair saves all of its records' live steam, and never more of anything than they lose.
   claim if succeeds and survey(traps, plant) returns found {
     every repair in result.repairs {
-      is_live_part(repair.saving, sum_for(repair.tag, repair.area, traps, found.traps))
+      is_live_part(repair.saving, sum_for(repair.id(), traps, found.traps))
     }
   }
 
   // Its energy and cost are those of that steam, added up record by record.
   claim if succeeds and survey(traps, plant) returns found {
     every repair in result.repairs {
-      identical(
-        repair.saving,
-        sum_for(repair.tag, repair.area, traps, savings_of(found.traps, plant)),
-      )
+      identical(repair.saving, sum_for(repair.id(), traps, savings_of(found.traps, plant)))
     }
   }
 
@@ -82,7 +79,7 @@ pub fn plan(traps: [Trap], plant: Plant, budget: Money? = none) -> Plan fails Re
   // Nothing is spent on a trap that's out of service all year.
   claim if succeeds {
     every repair in result.repairs {
-      if repair.is_chosen { is_in_service(repair.tag, repair.area, traps) }
+      if repair.is_chosen { is_in_service(repair.id(), traps) }
     }
   }
 
@@ -119,15 +116,15 @@ pub fn plan(traps: [Trap], plant: Plant, budget: Money? = none) -> Plan fails Re
   savings = savings_of(surveyed.traps, plant)
   var repairs = gather_repairs(traps, savings).values()
   prove every repair in repairs {
-    is_live_part(repair.saving, sum_for(repair.tag, repair.area, traps, surveyed.traps))
+    is_live_part(repair.saving, sum_for(repair.id(), traps, surveyed.traps))
   } by {
-    sum_of_live_parts(repair.tag, repair.area, traps, savings, surveyed.traps)
+    sum_of_live_parts(repair.id(), traps, savings, surveyed.traps)
   }
 
   prove every repair in repairs {
-    is_in_service(repair.tag, repair.area, traps) or repair.saving.loss.cost == 0.0
+    is_in_service(repair.id(), traps) or repair.saving.loss.cost == 0.0
   } by {
-    idle_traps_lose_nothing(repair.tag, repair.area, traps, surveyed.traps)
+    idle_traps_lose_nothing(repair.id(), traps, surveyed.traps)
   }
 
   // These steps keep the search short, which matters to an importer, who gets no saved proofs.

@@ -2,6 +2,16 @@
 
 part of traploss
 
+// Records with the same tag and area are one trap, recorded for several seasons.
+data TrapId { tag: Text, area: Text }
+
+fn Trap.id(self) -> TrapId {
+  // The claims use this too, so a slip here could otherwise go unnoticed.
+  claim result.tag == @tag and result.area == @area
+
+  TrapId { tag: @tag, area: @area }
+}
+
 // A leap year has 8784 hours. The extra one lets seasons that were rounded add up to a year.
 const too_many_hours = 8785.0
 
@@ -11,17 +21,16 @@ fn check_records(traps: [Trap]) fails Refusal {
   claim succeeds == passes_before(traps.size, traps, record_fault)
   claim if fails Refusal(refusal) { is_first_fault(refusal, traps, record_fault) }
   claim if succeeds {
-    every trap in traps { hours_for(trap.tag, trap.area, traps) < 8785.0 }
+    every trap in traps { hours_for(trap.id(), traps) < 8785.0 }
   }
 
   // Each name as it was first spelled, by its plain form. A tag's key has its area too.
-  var areas = Map<Text, Text>(), tags = Map<(Text, Text), Text>()
-  var hours = Map<(Text, Text), F64>()
+  var areas = Map<Text, Text>(), tags = Map<TrapId, Text>()
+  var hours = Map<TrapId, F64>()
   for at, trap in traps {
     invariant passes_before(at, traps, record_fault)
     invariant every each in traps[..at] {
-      areas.get(plain_form(each.area)) == each.area
-        and tags.get((plain_form(each.tag), each.area)) == each.tag
+      areas.get(plain_form(each.area)) == each.area and tags.get(each.plain_id()) == each.tag
     }
 
     invariant every key, area in areas {
@@ -29,24 +38,22 @@ fn check_records(traps: [Trap]) fails Refusal {
     }
 
     invariant every key, tag in tags {
-      key.0 == plain_form(tag) and traps[..at].any(each => is_record_of(each, tag, key.1))
+      traps[..at].any(each => each.plain_id() == key and each.tag == tag)
     }
 
-    invariant every tag: Text {
-      every area: Text {
-        identical(hours.get((tag, area)) else 0.0, hours_for(tag, area, traps[..at]))
-          and hours_for(tag, area, traps[..at]) < 8785.0
-      }
+    invariant every id: TrapId {
+      identical(hours.get(id) else 0.0, hours_for(id, traps[..at]))
+        and hours_for(id, traps[..at]) < 8785.0
     }
 
     if unicode.trim(trap.tag).is_empty() { fail Refusal { tag: trap.tag, reason: :no_tag } }
 
     if areas.get_or_insert(plain_form(trap.area), trap.area) != trap.area
-        or tags.get_or_insert((plain_form(trap.tag), trap.area), trap.tag) != trap.tag {
+        or tags.get_or_insert(trap.plain_id(), trap.tag) != trap.tag {
       fail Refusal { tag: trap.tag, reason: :spelled_two_ways }
     }
 
-    edit so_far = hours.get_or_insert((trap.tag, trap.area), 0.0)
+    edit so_far = hours.get_or_insert(trap.id(), 0.0)
     so_far += trap.hours_per_year
     if so_far >= too_many_hours { fail Refusal { tag: trap.tag, reason: :over_a_year } }
   }
@@ -54,13 +61,15 @@ fn check_records(traps: [Trap]) fails Refusal {
 
 fn plain_form(name: Str) -> Text { unicode.trim(name).lower_ascii() }
 
+fn Trap.plain_id(self) -> TrapId { TrapId { tag: plain_form(@tag), area: @area } }
+
 // The claims above are written in these terms.
 
 // Says what's wrong with this record, given the records before it.
 spec fn record_fault(trap: Trap, earlier: [Trap]) -> Reason? {
   if has_no_tag(trap) { return :no_tag }
   if any other in earlier { records_clash(trap, other) } { return :spelled_two_ways }
-  if hours_for(trap.tag, trap.area, earlier) + trap.hours_per_year >= 8785.0 { return :over_a_year }
+  if hours_for(trap.id(), earlier) + trap.hours_per_year >= 8785.0 { return :over_a_year }
   none
 }
 

@@ -13,6 +13,8 @@ pub type Repair {
   pub readonly is_chosen: Bool,   // It's deferred otherwise.
 }
 
+spec fn Repair.id(self) -> TrapId { TrapId { tag: @tag, area: @area } }
+
 // Anything that would take longer than this never pays back.
 pub type Months = F64 where 0.0 <= it <= 1200.0
 
@@ -49,31 +51,26 @@ fn Estimate.live_steam_alone(self, plant: Plant) -> Estimate {
 }
 
 // Makes one repair for each tag and area, from the records and what each of them would save.
-fn gather_repairs(traps: [Trap], savings: [Estimate]) -> Map<(Text, Text), Repair> fails Refusal {
+fn gather_repairs(traps: [Trap], savings: [Estimate]) -> Map<TrapId, Repair> fails Refusal {
   proved require savings.size == traps.size
   claim succeeds == passes_before(traps.size, traps, cost_fault)
   claim if fails Refusal(refusal) { is_first_fault(refusal, traps, cost_fault) }
   claim if succeeds { is_gathered_from(result, traps, savings) }
 
-  var repairs = Map<(Text, Text), Repair>()
+  var repairs = Map<TrapId, Repair>()
   for at, trap in traps {
     invariant passes_before(at, traps, cost_fault)
-    invariant every i in 0..at { repairs.has((traps[i].tag, traps[i].area)) }
+    invariant every i in 0..at { repairs.has(traps[i].id()) }
     invariant every key, repair in repairs {
-      key == (repair.tag, repair.area) and describes_its_records(repair, traps[..at])
+      key == repair.id() and describes_its_records(repair, traps[..at])
     }
 
-    invariant every tag: Text {
-      every area: Text {
-        identical(
-          repairs.get((tag, area))?.saving else Estimate.zero(),
-          sum_for(tag, area, traps, savings[..at]),
-        )
-      }
+    invariant every id: TrapId {
+      identical(repairs.get(id)?.saving else Estimate.zero(), sum_for(id, traps, savings[..at]))
     }
 
     cost = trap.repair_cost else fail Refusal { tag: trap.tag, reason: :no_repair_cost }
-    edit repair = repairs.get_or_insert((trap.tag, trap.area), Repair {
+    edit repair = repairs.get_or_insert(trap.id(), Repair {
       tag: trap.tag,
       area: trap.area,
       first_record: at,
@@ -95,23 +92,22 @@ fn gather_repairs(traps: [Trap], savings: [Estimate]) -> Map<(Text, Text), Repai
 
 // The claims above are written in these terms.
 
-spec fn is_in_service(tag: Text, area: Text, traps: [Trap]) -> Bool {
-  traps.any(trap => is_record_of(trap, tag, area) and trap.hours_per_year > 0.0)
+spec fn is_in_service(id: TrapId, traps: [Trap]) -> Bool {
+  traps.any(trap => is_record_of(trap, id) and trap.hours_per_year > 0.0)
 }
 
 // Every record has a repair, and none has two.
 spec fn counts_each_once(repairs: [Repair], traps: [Trap]) -> Bool {
   opaque
-  repairs.all_distinct(repair => (repair.tag, repair.area)) and every trap in traps {
-    repairs.any(repair => is_record_of(trap, repair.tag, repair.area))
-  }
+  repairs.all_distinct(repair => repair.id())
+    and every trap in traps { repairs.any(repair => is_record_of(trap, repair.id())) }
 }
 
 // Says what's wrong with this record's repair cost, given the records before it.
 spec fn cost_fault(trap: Trap, earlier: [Trap]) -> Reason? {
   if trap.repair_cost is none { return :no_repair_cost }
   differs = any other in earlier {
-    is_record_of(other, trap.tag, trap.area) and other.repair_cost != trap.repair_cost
+    is_record_of(other, trap.id()) and other.repair_cost != trap.repair_cost
   }
 
   if differs { :two_repair_costs } else { none }
@@ -120,35 +116,30 @@ spec fn cost_fault(trap: Trap, earlier: [Trap]) -> Reason? {
 // The repair has the place, the cost and the state that its records give it.
 spec fn describes_its_records(repair: Repair, traps: [Trap]) -> Bool {
   repair.first_record < traps.size
-    and is_record_of(traps[repair.first_record], repair.tag, repair.area)
+    and is_record_of(traps[repair.first_record], repair.id())
     and (every at, trap in traps {
-      if is_record_of(trap, repair.tag, repair.area) {
+      if is_record_of(trap, repair.id()) {
         repair.first_record <= at and trap.repair_cost == repair.cost
       }
     })
     and repair.is_plugged
-      == traps.any(trap => is_record_of(trap, repair.tag, repair.area) and is_flooding(trap))
+      == traps.any(trap => is_record_of(trap, repair.id()) and is_flooding(trap))
 }
 
 spec fn is_flooding(trap: Trap) -> Bool { trap.state is :plugged and trap.hours_per_year > 0.0 }
 
 spec fn has_flags_of(repairs: [Repair], traps: [Trap]) -> Bool {
   every repair in repairs {
-    repair.saving.is_assumed == traps.any(
-      trap => is_record_of(trap, repair.tag, repair.area) and has_assumed_orifice(trap)
-    )
+    repair.saving.is_assumed
+      == traps.any(trap => is_record_of(trap, repair.id()) and has_assumed_orifice(trap))
   }
 }
 
-spec fn is_gathered_from(
-  repairs: Map<(Text, Text), Repair>,
-  traps: [Trap],
-  savings: [Estimate],
-) -> Bool {
-  (every trap in traps { repairs.has((trap.tag, trap.area)) }) and every key, repair in repairs {
-    key == (repair.tag, repair.area)
+spec fn is_gathered_from(repairs: Map<TrapId, Repair>, traps: [Trap], savings: [Estimate]) -> Bool {
+  (every trap in traps { repairs.has(trap.id()) }) and every key, repair in repairs {
+    key == repair.id()
       and describes_its_records(repair, traps)
-      and identical(repair.saving, sum_for(repair.tag, repair.area, traps, savings))
+      and identical(repair.saving, sum_for(repair.id(), traps, savings))
   }
 }
 

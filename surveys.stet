@@ -28,7 +28,7 @@ pub fn survey(traps: [Trap], plant: Plant) -> Survey fails Refusal {
 
   // No trap is counted for more than a year, and every trap has a tag to tell it from the others.
   claim if succeeds {
-    every trap in traps { hours_for(trap.tag, trap.area, traps) < 8785.0 }
+    every trap in traps { hours_for(trap.id(), traps) < 8785.0 }
   }
 
   claim if succeeds { not traps.any(has_no_tag) }

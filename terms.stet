@@ -42,15 +42,13 @@ spec fn has_assumed_orifice(trap: Trap) -> Bool {
   trap.orifice is some(orifice) and orifice.is_assumed
 }
 
-spec fn is_record_of(trap: Trap, tag: Text, area: Text) -> Bool {
-  trap.tag == tag and trap.area == area
-}
+spec fn is_record_of(trap: Trap, id: TrapId) -> Bool { trap.tag == id.tag and trap.area == id.area }
 
-// Adds up the hours of the records that have this tag and area.
-spec fn hours_for(tag: Text, area: Text, traps: [Trap]) -> F64 {
+// Adds up the hours of the records of this trap.
+spec fn hours_for(id: TrapId, traps: [Trap]) -> F64 {
   last = traps.last() else return 0.0
-  before = hours_for(tag, area, traps[..traps.size - 1])
-  if is_record_of(last, tag, area) { before + last.hours_per_year } else { before }
+  before = hours_for(id, traps[..traps.size - 1])
+  if is_record_of(last, id) { before + last.hours_per_year } else { before }
 }
 
 // The names differ, but only in the case of A to Z, or in white space at either end.
@@ -78,15 +76,15 @@ spec fn sum_in(area: Text, traps: [Trap], estimates: [Estimate]) -> Estimate {
   }
 }
 
-// Adds up the estimates whose record, at the same position, has this tag and area.
-spec fn sum_for(tag: Text, area: Text, traps: [Trap], estimates: [Estimate]) -> Estimate {
+// Adds up the estimates whose record, at the same position, is of this trap.
+spec fn sum_for(id: TrapId, traps: [Trap], estimates: [Estimate]) -> Estimate {
   claim result.is_assumed == any at, each in estimates {
-    each.is_assumed and traps.get(at) is some(trap) and is_record_of(trap, tag, area)
+    each.is_assumed and traps.get(at) is some(trap) and is_record_of(trap, id)
   }
 
   last = estimates.last() else return Estimate.zero()
-  before = sum_for(tag, area, traps, estimates[..estimates.size - 1])
-  if traps.get(estimates.size - 1) is some(trap) and is_record_of(trap, tag, area) {
+  before = sum_for(id, traps, estimates[..estimates.size - 1])
+  if traps.get(estimates.size - 1) is some(trap) and is_record_of(trap, id) {
     before.plus(last)
   } else {
     before

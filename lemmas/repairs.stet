@@ -14,39 +14,33 @@ proof fn plus_live_parts(
   plus_never_rises(lost, more_lost, saving, more_saved)
 }
 
-proof fn sum_of_live_parts(
-  tag: Text,
-  area: Text,
-  traps: [Trap],
-  savings: [Estimate],
-  losses: [Estimate],
-) {
+proof fn sum_of_live_parts(id: TrapId, traps: [Trap], savings: [Estimate], losses: [Estimate]) {
   require savings.size == losses.size
   require every i in 0..losses.size { is_live_part(savings[i], losses[i]) }
-  claim is_live_part(sum_for(tag, area, traps, savings), sum_for(tag, area, traps, losses))
+  claim is_live_part(sum_for(id, traps, savings), sum_for(id, traps, losses))
 
   if losses.size > 0 {
     last = losses.size - 1
-    sum_of_live_parts(tag, area, traps, savings[..last], losses[..last])
+    sum_of_live_parts(id, traps, savings[..last], losses[..last])
     plus_live_parts(
-      sum_for(tag, area, traps, savings[..last]),
-      sum_for(tag, area, traps, losses[..last]),
+      sum_for(id, traps, savings[..last]),
+      sum_for(id, traps, losses[..last]),
       savings[last],
       losses[last],
     )
   }
 }
 
-proof fn idle_traps_lose_nothing(tag: Text, area: Text, traps: [Trap], losses: [Estimate]) {
+proof fn idle_traps_lose_nothing(id: TrapId, traps: [Trap], losses: [Estimate]) {
   require losses.size <= traps.size,
     every i in 0..losses.size {
       if traps[i].hours_per_year == 0.0 { is_nothing(losses[i].loss) }
     }
 
-  claim is_in_service(tag, area, traps) or is_nothing(sum_for(tag, area, traps, losses).loss)
+  claim is_in_service(id, traps) or is_nothing(sum_for(id, traps, losses).loss)
 
   if losses.size > 0 {
-    idle_traps_lose_nothing(tag, area, traps, losses[..losses.size - 1])
+    idle_traps_lose_nothing(id, traps, losses[..losses.size - 1])
   }
 }
 
