@@ -57,11 +57,14 @@ pub proof fn totals_never_rise(traps: [Trap], eased: [Trap], plant: Plant) {
       loss_never_rises(traps[i], eased[i].inlet, eased[i].return_line, plant)
     }
 
-    sum_never_rises(before.traps, after.traps)
+    sum_never_rises(:all, traps, eased, before.traps, after.traps)
     prove every name: Text {
-      is_at_most(sum_in(name, eased, after.traps).loss, sum_in(name, traps, before.traps).loss)
+      is_at_most(
+        sum_of(:area(name), eased, after.traps).loss,
+        sum_of(:area(name), traps, before.traps).loss,
+      )
     } by {
-      area_never_rises(name, traps, eased, before.traps, after.traps)
+      sum_never_rises(:area(name), traps, eased, before.traps, after.traps)
     }
   }
 }
@@ -82,15 +85,15 @@ pub proof fn totals_cover_their_traps(traps: [Trap], plant: Plant) {
   }
 
   if survey(traps, plant) returns found {
-    sum_covers(found.traps)
+    sum_covers(:all, traps, found.traps)
     prove every name: Text {
-      is_finite_total(sum_in(name, traps, found.traps).loss) and every i, trap in traps {
+      is_finite_total(sum_of(:area(name), traps, found.traps).loss) and every i, trap in traps {
         if trap.area == name {
-          is_at_most(found.traps[i].loss, sum_in(name, traps, found.traps).loss)
+          is_at_most(found.traps[i].loss, sum_of(:area(name), traps, found.traps).loss)
         }
       }
     } by {
-      area_covers(name, traps, found.traps)
+      sum_covers(:area(name), traps, found.traps)
     }
   }
 }

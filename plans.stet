@@ -61,14 +61,14 @@ pub fn plan(traps: [Trap], plant: Plant, budget: Money? = none) -> Plan fails Re
   // A repair saves all of its records' live steam, and never more of anything than they lose.
   claim if succeeds and survey(traps, plant) returns found {
     every repair in result.repairs {
-      is_live_part(repair.saving, sum_for(repair.id(), traps, found.traps))
+      is_live_part(repair.saving, sum_of(:trap(repair.id()), traps, found.traps))
     }
   }
 
   // Its energy and cost are those of that steam, added up record by record.
   claim if succeeds and survey(traps, plant) returns found {
     every repair in result.repairs {
-      identical(repair.saving, sum_for(repair.id(), traps, savings_of(found.traps, plant)))
+      identical(repair.saving, sum_of(:trap(repair.id()), traps, savings_of(found.traps, plant)))
     }
   }
 
@@ -116,7 +116,7 @@ pub fn plan(traps: [Trap], plant: Plant, budget: Money? = none) -> Plan fails Re
   savings = savings_of(surveyed.traps, plant)
   var repairs = gather_repairs(traps, savings).values()
   prove every repair in repairs {
-    is_live_part(repair.saving, sum_for(repair.id(), traps, surveyed.traps))
+    is_live_part(repair.saving, sum_of(:trap(repair.id()), traps, surveyed.traps))
   } by {
     sum_of_live_parts(repair.id(), traps, savings, surveyed.traps)
   }

@@ -66,7 +66,10 @@ fn gather_repairs(traps: [Trap], savings: [Estimate]) -> Map<TrapId, Repair> fai
     }
 
     invariant every id: TrapId {
-      identical(repairs.get(id)?.saving else Estimate.zero(), sum_for(id, traps, savings[..at]))
+      identical(
+        repairs.get(id)?.saving else Estimate.zero(),
+        sum_of(:trap(id), traps, savings[..at]),
+      )
     }
 
     cost = trap.repair_cost else fail Refusal { tag: trap.tag, reason: :no_repair_cost }
@@ -139,7 +142,7 @@ spec fn is_gathered_from(repairs: Map<TrapId, Repair>, traps: [Trap], savings: [
   (every trap in traps { repairs.has(trap.id()) }) and every key, repair in repairs {
     key == repair.id()
       and describes_its_records(repair, traps)
-      and identical(repair.saving, sum_for(repair.id(), traps, savings))
+      and identical(repair.saving, sum_of(:trap(repair.id()), traps, savings))
   }
 }
 

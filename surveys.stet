@@ -58,9 +58,9 @@ pub fn survey(traps: [Trap], plant: Plant) -> Survey fails Refusal {
     }
   }
 
-  claim if succeeds { identical(result.total, sum_of(result.traps)) }
+  claim if succeeds { identical(result.total, sum_of(:all, traps, result.traps)) }
   claim if succeeds {
-    every name, area in result.areas { identical(area, sum_in(name, traps, result.traps)) }
+    every name, area in result.areas { identical(area, sum_of(:area(name), traps, result.traps)) }
   }
 
   var estimates = List<Estimate>(), areas = Map<Text, Estimate>(), total = Estimate.zero()
@@ -79,9 +79,9 @@ pub fn survey(traps: [Trap], plant: Plant) -> Survey fails Refusal {
         == traps[..at].any(each => each.area == name and has_assumed_orifice(each))
     }
 
-    invariant identical(total, sum_of(estimates))
+    invariant identical(total, sum_of(:all, traps, estimates))
     invariant every name: Text {
-      identical(areas.get(name) else Estimate.zero(), sum_in(name, traps, estimates))
+      identical(areas.get(name) else Estimate.zero(), sum_of(:area(name), traps, estimates))
     }
 
     invariant is_finite_total(total.loss)

@@ -60,37 +60,6 @@ spec fn records_clash(a: Trap, b: Trap) -> Bool {
   names_clash(a.area, b.area) or a.area == b.area and names_clash(a.tag, b.tag)
 }
 
-spec fn sum_of(estimates: [Estimate]) -> Estimate {
-  last = estimates.last() else return Estimate.zero()
-  sum_of(estimates[..estimates.size - 1]).plus(last)
-}
-
-// Adds up the estimates whose trap, at the same position, is in the area.
-spec fn sum_in(area: Text, traps: [Trap], estimates: [Estimate]) -> Estimate {
-  last = estimates.last() else return Estimate.zero()
-  before = sum_in(area, traps, estimates[..estimates.size - 1])
-  if traps.get(estimates.size - 1) is some(trap) and trap.area == area {
-    before.plus(last)
-  } else {
-    before
-  }
-}
-
-// Adds up the estimates whose record, at the same position, is of this trap.
-spec fn sum_for(id: TrapId, traps: [Trap], estimates: [Estimate]) -> Estimate {
-  claim result.is_assumed == any at, each in estimates {
-    each.is_assumed and traps.get(at) is some(trap) and is_record_of(trap, id)
-  }
-
-  last = estimates.last() else return Estimate.zero()
-  before = sum_for(id, traps, estimates[..estimates.size - 1])
-  if traps.get(estimates.size - 1) is some(trap) and is_record_of(trap, id) {
-    before.plus(last)
-  } else {
-    before
-  }
-}
-
 // `fault` says what's wrong with a record, given the records before it.
 spec fn passes_before(end: Int, traps: [Trap], fault: fn(Trap, [Trap]) -> Reason?) -> Bool {
   every at, trap in traps {
@@ -107,5 +76,31 @@ spec fn is_first_fault(
     passes_before(at, traps, fault)
       and refusal.tag == trap.tag
       and fault(trap, traps[..at]) == refusal.reason
+  }
+}
+
+// The records that a sum covers.
+spec type Scope = all | area(Text) | trap(TrapId)
+
+spec fn Scope.has(self, trap: Trap) -> Bool {
+  match self {
+    :all => true
+    :area(name) => trap.area == name
+    :trap(id) => is_record_of(trap, id)
+  }
+}
+
+// Adds up the estimates whose record, at the same position, is in the scope.
+spec fn sum_of(scope: Scope, traps: [Trap], estimates: [Estimate]) -> Estimate {
+  claim result.is_assumed == any at, each in estimates {
+    each.is_assumed and traps.get(at) is some(trap) and scope.has(trap)
+  }
+
+  last = estimates.last() else return Estimate.zero()
+  before = sum_of(scope, traps, estimates[..estimates.size - 1])
+  if traps.get(estimates.size - 1) is some(trap) and scope.has(trap) {
+    before.plus(last)
+  } else {
+    before
   }
 }

@@ -64,37 +64,26 @@ proof fn plus_never_rises(a: Estimate, b: Estimate, less_a: Estimate, less_b: Es
   floats.addition_never_rises(a.loss.cost, b.loss.cost, less_a.loss.cost, less_b.loss.cost)
 }
 
-proof fn sum_never_rises(before: [Estimate], after: [Estimate]) {
-  require after.size == before.size
-  require every i in 0..before.size { is_at_most(after[i].loss, before[i].loss) }
-  claim is_at_most(sum_of(after).loss, sum_of(before).loss)
-
-  if before.size > 0 {
-    last = before.size - 1
-    sum_never_rises(before[..last], after[..last])
-    plus_never_rises(sum_of(before[..last]), before[last], sum_of(after[..last]), after[last])
-  }
-}
-
-proof fn area_never_rises(
-  area: Text,
+proof fn sum_never_rises(
+  scope: Scope,
   traps: [Trap],
   eased: [Trap],
   before: [Estimate],
   after: [Estimate],
 ) {
-  require eased.size == traps.size, every i in 0..traps.size { eased[i].area == traps[i].area }
+  require eased.size == traps.size,
+    every i in 0..traps.size { scope.has(eased[i]) == scope.has(traps[i]) }
   require after.size == before.size
   require every i in 0..before.size { is_at_most(after[i].loss, before[i].loss) }
-  claim is_at_most(sum_in(area, eased, after).loss, sum_in(area, traps, before).loss)
+  claim is_at_most(sum_of(scope, eased, after).loss, sum_of(scope, traps, before).loss)
 
   if before.size > 0 {
     last = before.size - 1
-    area_never_rises(area, traps, eased, before[..last], after[..last])
+    sum_never_rises(scope, traps, eased, before[..last], after[..last])
     plus_never_rises(
-      sum_in(area, traps, before[..last]),
+      sum_of(scope, traps, before[..last]),
       before[last],
-      sum_in(area, eased, after[..last]),
+      sum_of(scope, eased, after[..last]),
       after[last],
     )
   }
@@ -106,28 +95,16 @@ proof fn plus_covers(total: Estimate, one: Estimate) {
   claim is_at_most(total.loss, total.plus(one).loss) and is_at_most(one.loss, total.plus(one).loss)
 }
 
-proof fn sum_covers(estimates: [Estimate]) {
-  require every each in estimates { is_sane(each.loss) }
-  claim is_finite_total(sum_of(estimates).loss)
-  claim every each in estimates { is_at_most(each.loss, sum_of(estimates).loss) }
-
-  if estimates.size > 0 {
-    last = estimates.size - 1
-    sum_covers(estimates[..last])
-    plus_covers(sum_of(estimates[..last]), estimates[last])
-  }
-}
-
-proof fn area_covers(area: Text, traps: [Trap], estimates: [Estimate]) {
+proof fn sum_covers(scope: Scope, traps: [Trap], estimates: [Estimate]) {
   require estimates.size <= traps.size, every each in estimates { is_sane(each.loss) }
-  claim is_finite_total(sum_in(area, traps, estimates).loss)
+  claim is_finite_total(sum_of(scope, traps, estimates).loss)
   claim every i, each in estimates {
-    if traps[i].area == area { is_at_most(each.loss, sum_in(area, traps, estimates).loss) }
+    if scope.has(traps[i]) { is_at_most(each.loss, sum_of(scope, traps, estimates).loss) }
   }
 
   if estimates.size > 0 {
     last = estimates.size - 1
-    area_covers(area, traps, estimates[..last])
-    plus_covers(sum_in(area, traps, estimates[..last]), estimates[last])
+    sum_covers(scope, traps, estimates[..last])
+    plus_covers(sum_of(scope, traps, estimates[..last]), estimates[last])
   }
 }

@@ -17,14 +17,14 @@ proof fn plus_live_parts(
 proof fn sum_of_live_parts(id: TrapId, traps: [Trap], savings: [Estimate], losses: [Estimate]) {
   require savings.size == losses.size
   require every i in 0..losses.size { is_live_part(savings[i], losses[i]) }
-  claim is_live_part(sum_for(id, traps, savings), sum_for(id, traps, losses))
+  claim is_live_part(sum_of(:trap(id), traps, savings), sum_of(:trap(id), traps, losses))
 
   if losses.size > 0 {
     last = losses.size - 1
     sum_of_live_parts(id, traps, savings[..last], losses[..last])
     plus_live_parts(
-      sum_for(id, traps, savings[..last]),
-      sum_for(id, traps, losses[..last]),
+      sum_of(:trap(id), traps, savings[..last]),
+      sum_of(:trap(id), traps, losses[..last]),
       savings[last],
       losses[last],
     )
@@ -37,7 +37,7 @@ proof fn idle_traps_lose_nothing(id: TrapId, traps: [Trap], losses: [Estimate]) 
       if traps[i].hours_per_year == 0.0 { is_nothing(losses[i].loss) }
     }
 
-  claim is_in_service(id, traps) or is_nothing(sum_for(id, traps, losses).loss)
+  claim is_in_service(id, traps) or is_nothing(sum_of(:trap(id), traps, losses).loss)
 
   if losses.size > 0 {
     idle_traps_lose_nothing(id, traps, losses[..losses.size - 1])
