@@ -150,16 +150,37 @@ fn put_in_order(edit repairs: [Repair]) {
   repairs.sort_by(repair => repair.rank())
 }
 
-// A plan is in the order of these. Plugged traps lead, since they flood equipment whatever they
-// save. Next come those that pay back, by the shortest payback and then the larger saving. Survey
-// order settles the rest.
-fn Repair.rank(self) -> (Int, F64, F64, Size) {
-  if @is_plugged { return (1, 0.0, 0.0, @first_record) }
-  months = @payback_months() else return (3, 0.0, 0.0, @first_record)
+// A plan lists its repairs in these groups, in this order. Plugged traps lead, since they flood
+// equipment whatever they save.
+type Group = plugged | pays_back | never_pays_back
 
-  // In millionths of a month, so that a rounding error doesn't part paybacks that are equal on
-  // paper.
-  (2, (months * 1e6).round(), -@saving.loss.cost, @first_record)
+fn Repair.group(self) -> Group {
+  if @is_plugged { return :plugged }
+  if @payback_months() is none { :never_pays_back } else { :pays_back }
+}
+
+// Ranks are compared a field at a time, and the least goes first.
+data Rank {
+  group: Int,
+  payback_steps: F64 = 0.0,   // Only the group that pays back goes by this,
+  negated_saving: F64 = 0.0,  // and then by the larger saving.
+  first_record: Size,
+}
+
+Rank is Ordered
+
+// Paybacks are rounded to these, so that a rounding error doesn't part two that are equal on paper.
+const steps_per_month = 1e6
+
+fn Repair.rank(self) -> Rank {
+  group = @group()
+  var rank = Rank { group: Int(group), first_record: @first_record }
+  if group is :pays_back and @payback_months() is some(months) {
+    rank.payback_steps = (months * steps_per_month).round()
+    rank.negated_saving = -@saving.loss.cost
+  }
+
+  rank
 }
 
 // Going down the list, chooses each repair that's worth making and fits what's left of the budget.
@@ -176,9 +197,8 @@ fn choose(edit repairs: [Repair], budget: Money?) {
       left is none
     }
 
-    is_worthwhile = repair.is_plugged or repair.payback_months() is not none
-    repair.is_chosen =
-      is_worthwhile and (left is none or left is some(money) and repair.cost <= money)
+    is_affordable = left is none or left is some(money) and repair.cost <= money
+    repair.is_chosen = repair.group() is not :never_pays_back and is_affordable
     if repair.is_chosen and left is some(money) { left = money - repair.cost }
   }
 }
