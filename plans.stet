@@ -86,13 +86,7 @@ pub fn plan(traps: [Trap], plant: Plant, budget: Money? = none) -> Plan fails Re
   // It never spends more than its budget.
   claim if succeeds and budget is some(limit) { spend_of(result.repairs) <= limit }
 
-  claim if succeeds { is_total_of(result.total, result.repairs) }
-  claim if succeeds {
-    every name, area in result.areas {
-      is_total_of(area, result.repairs.filter(repair => repair.area == name))
-    }
-  }
-
+  claim if succeeds { has_right_sums(result) }
   claim if succeeds {
     every name: Text {
       result.areas.has(name) == traps.any(trap => trap.area == name)
@@ -137,10 +131,11 @@ pub fn plan(traps: [Trap], plant: Plant, budget: Money? = none) -> Plan fails Re
   proof choosing_keeps_order(ordered, repairs)
   proof guesses_reach_their_repairs(repairs, traps)
 
-  // Only a budget lets one area's guess change another's repairs.
-  is_assumed = surveyed.total.is_assumed
-  (areas, total) = total_up(repairs, surveyed.areas.keys(), is_assumed and budget is not none)
-  Plan { repairs, areas, total, is_assumed }
+  var planned = total_up(repairs, surveyed.areas.keys())
+
+  // With a budget, a guess in one area can take the money for another's repairs.
+  if planned.is_assumed and budget is not none { planned.flag_every_area() }
+  planned
 }
 
 fn put_in_order(edit repairs: [Repair]) {
@@ -203,24 +198,22 @@ fn choose(edit repairs: [Repair], budget: Money?) {
   }
 }
 
-// Returns the totals of each of these areas, in their order, and of all the repairs.
-fn total_up(repairs: [Repair], names: [Text], flags_all: Bool) -> (Map<Text, Totals>, Totals) {
-  claim is_total_of(result.1, repairs)
-  claim every name, area in result.0 {
-    is_total_of(area, repairs.filter(repair => repair.area == name))
-  }
-
-  claim result.1.is_assumed == (flags_all or repairs.any(repair => repair.saving.is_assumed))
-  claim every name, area in result.0 {
+// Returns a plan of these repairs, with its areas in the order of `names`. Each of its totals is
+// flagged if one of its own repairs is.
+fn total_up(take repairs: List<Repair>, names: [Text]) -> Plan {
+  claim identical(result.repairs, old repairs) and has_right_sums(result)
+  claim result.is_assumed == result.repairs.any(repair => repair.saving.is_assumed)
+  claim result.total.is_assumed == result.is_assumed
+  claim every name, area in result.areas {
     area.is_assumed
-      == (flags_all or repairs.any(repair => repair.area == name and repair.saving.is_assumed))
+      == result.repairs.any(repair => repair.area == name and repair.saving.is_assumed)
   }
 
   claim every name: Text {
-    result.0.has(name) == (names.has(name) or repairs.any(repair => repair.area == name))
+    result.areas.has(name) == (names.has(name) or result.repairs.any(repair => repair.area == name))
   }
 
-  zero = Totals.zero(is_assumed: flags_all)
+  zero = Totals.zero()
   var areas = Map<Text, Totals>(), total = zero
   for at, name in names {
     invariant every other: Text { areas.has(other) == names[..at].has(other) }
@@ -237,10 +230,10 @@ fn total_up(repairs: [Repair], names: [Text], flags_all: Bool) -> (Map<Text, Tot
       is_total_of(areas.get(name) else zero, repairs[..at].filter(each => each.area == name))
     }
 
-    invariant total.is_assumed == (flags_all or repairs[..at].any(each => each.saving.is_assumed))
+    invariant total.is_assumed == repairs[..at].any(each => each.saving.is_assumed)
     invariant every name: Text {
       (areas.get(name) else zero).is_assumed
-        == (flags_all or repairs[..at].any(each => each.area == name and each.saving.is_assumed))
+        == repairs[..at].any(each => each.area == name and each.saving.is_assumed)
     }
 
     invariant every name: Text {
@@ -252,11 +245,22 @@ fn total_up(repairs: [Repair], names: [Text], flags_all: Bool) -> (Map<Text, Tot
     total = total.plus(repair)
   }
 
-  (areas, total)
+  Plan { repairs, areas, total, is_assumed: total.is_assumed }
 }
 
-fn Totals.zero(is_assumed: Bool) -> Totals {
-  Totals { spend: 0, saving: Estimate.zero(), deferred_saving: Estimate.zero(), is_assumed }
+fn Plan.flag_every_area(edit self) {
+  claim identical(self, Plan { ..old self, areas: @areas })
+  claim every name: Text { @areas.has(name) == (old @areas).has(name) }
+  claim every name, area in @areas {
+    (old @areas).get(name) is some(before)
+      and identical(area, Totals { ..before, is_assumed: true })
+  }
+
+  for _, edit area in @areas { area.is_assumed = true }
+}
+
+fn Totals.zero() -> Totals {
+  Totals { spend: 0, saving: Estimate.zero(), deferred_saving: Estimate.zero(), is_assumed: false }
 }
 
 fn Totals.plus(self, repair: Repair) -> Totals {
@@ -308,6 +312,12 @@ spec fn follows_budget(repairs: [Repair], budget: Money?) -> Bool {
 
 spec fn spend_of(repairs: [Repair]) -> Int {
   repairs.sum(repair => if repair.is_chosen { Int(repair.cost) } else { 0 })
+}
+
+spec fn has_right_sums(planned: Plan) -> Bool {
+  is_total_of(planned.total, planned.repairs) and every name, area in planned.areas {
+    is_total_of(area, planned.repairs.filter(repair => repair.area == name))
+  }
 }
 
 spec fn is_total_of(totals: Totals, repairs: [Repair]) -> Bool {
