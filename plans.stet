@@ -30,117 +30,45 @@ pub fn Totals.payback_months(self) -> Months? { payback(@spend, @saving) }
 // missing, or isn't the one that its trap already has.
 pub fn plan(traps: [Trap], plant: Plant, budget: Money? = none) -> Plan fails Refusal {
   claim if survey(traps, plant) fails Refusal(first) { fails Refusal(refusal) and refusal == first }
-
   claim if survey(traps, plant) returns _ {
     succeeds == passes_before(traps.size, traps, cost_fault)
+      and if fails Refusal(refusal) { is_first_fault(refusal, traps, cost_fault) }
   }
 
-  claim if survey(traps, plant) returns _ and fails Refusal(refusal) {
-    is_first_fault(refusal, traps, cost_fault)
+  claim if succeeds and survey(traps, plant) returns found {
+    save_their_live_steam(result.repairs, traps, found.traps, savings_of(found.traps, plant))
   }
 
   claim if succeeds { counts_each_once(result.repairs, traps) }
-  claim if succeeds {
-    every repair in result.repairs { describes_its_records(repair, traps) }
-  }
-
-  // No repair saves more than a year's steam.
-  claim if succeeds {
-    every repair in result.repairs { hours_for(repair.id(), traps) < 8785.0 }
-  }
-
-  // No trap is paid for under two spellings.
-  claim if succeeds {
-    every a in result.repairs {
-      every b in result.repairs {
-        not names_clash(a.area, b.area) and not (a.area == b.area and names_clash(a.tag, b.tag))
-      }
-    }
-  }
-
-  // A repair saves all of its records' live steam, and never more of anything than they lose.
-  claim if succeeds and survey(traps, plant) returns found {
-    every repair in result.repairs {
-      is_live_part(repair.saving, sum_of(:trap(repair.id()), traps, found.traps))
-    }
-  }
-
-  // Its energy and cost are those of that steam, added up record by record.
-  claim if succeeds and survey(traps, plant) returns found {
-    every repair in result.repairs {
-      identical(repair.saving, sum_of(:trap(repair.id()), traps, savings_of(found.traps, plant)))
-    }
-  }
-
-  claim if succeeds {
-    is_in_order(result.repairs) and follows_budget(result.repairs, budget)
-  }
-
-  // Nothing is spent on a trap that's out of service all year.
-  claim if succeeds {
-    every repair in result.repairs {
-      if repair.is_chosen { is_in_service(repair.id(), traps) }
-    }
-  }
-
-  // It never spends more than its budget.
-  claim if succeeds and budget is some(limit) { spend_of(result.repairs) <= limit }
-
+  claim if succeeds { describe_their_records(result.repairs, traps) }
+  claim if succeeds { is_in_order(result.repairs) }
+  claim if succeeds { follows_budget(result.repairs, budget) }
+  claim if succeeds { has_areas_of(result, traps) }
   claim if succeeds { has_right_sums(result) }
-  claim if succeeds {
-    every name: Text {
-      result.areas.has(name) == traps.any(trap => trap.area == name)
-    }
-  }
-
-  // No guess goes unflagged, and nothing else is flagged.
-  claim if succeeds { result.is_assumed == traps.any(has_assumed_orifice) }
-  claim if succeeds { result.total.is_assumed == traps.any(has_assumed_orifice) }
-  claim if succeeds {
-    every name, area in result.areas {
-      area.is_assumed == traps.any(
-        trap => has_assumed_orifice(trap) and (trap.area == name or budget is not none)
-      )
-    }
-  }
-
   claim if succeeds { has_flags_of(result.repairs, traps) }
+  claim if succeeds { has_right_flags(result, traps, budget) }
+
+  // It never overspends, pays for a trap that's out of service, or miscounts one.
+  claim if succeeds and budget is some(limit) { spend_of(result.repairs) <= limit }
+  claim if succeeds { chooses_only_traps_in_service(result.repairs, traps) }
+  claim if succeeds { miscounts_no_trap(result.repairs, traps) }
 
   surveyed = survey(traps, plant)
-  savings = savings_of(surveyed.traps, plant)
-  var repairs = gather_repairs(traps, savings).values()
-  prove every repair in repairs {
-    is_live_part(repair.saving, sum_of(:trap(repair.id()), traps, surveyed.traps))
-  } by {
-    sum_of_live_parts(repair.id(), traps, savings, surveyed.traps)
-  }
-
-  prove every repair in repairs {
-    is_in_service(repair.id(), traps) or repair.saving.loss.cost == 0.0
-  } by {
-    idle_traps_lose_nothing(repair.id(), traps, surveyed.traps)
-  }
-
-  // These steps keep the search short, which matters to an importer, who gets no saved proofs.
-  prove counts_each_once(repairs, traps)
-  spec gathered = repairs
+  var repairs = list_repairs(traps, surveyed.traps, plant)
   put_in_order(edit repairs)
-  proof reordering_counts_once(gathered, repairs, traps)
-  spec ordered = repairs
   choose(edit repairs, budget)
-  proof choosing_keeps_order(ordered, repairs)
-  proof guesses_reach_their_repairs(repairs, traps)
-
+  proof repairs_agree_with_their_records(repairs, traps, surveyed.traps, plant, budget)
   var planned = total_up(repairs, surveyed.areas.keys())
 
   // With a budget, a guess in one area can take the money for another's repairs.
-  if planned.is_assumed and budget is not none { planned.flag_every_area() }
+  if budget is not none { planned.spread_flag() }
   planned
 }
 
 fn put_in_order(edit repairs: [Repair]) {
   proved require repairs.all_distinct(repair => repair.first_record)
   claim is_permutation(repairs, old repairs) and is_in_order(repairs)
+  claim are_still_right(repairs, old repairs)
 
   repairs.sort_by(repair => repair.rank())
 }
@@ -181,6 +109,11 @@ fn Repair.rank(self) -> Rank {
 // Going down the list, chooses each repair that's worth making and fits what's left of the budget.
 fn choose(edit repairs: [Repair], budget: Money?) {
   claim every i, repair in repairs { is_same_repair(repair, (old repairs)[i]) }
+  claim are_still_right(repairs, old repairs)
+  claim if is_in_order(old repairs) { is_in_order(repairs) } by {
+    choosing_keeps_order(old repairs, repairs)
+  }
+
   claim follows_budget(repairs, budget)
   claim if budget is some(limit) { spend_of(repairs) <= limit }
 
@@ -241,6 +174,8 @@ fn total_up(take repairs: List<Repair>, names: [Text]) -> Plan {
     }
 
     edit area = areas.get_or_insert(repair.area, zero)
+    proof plus_counts_one_more(total, repairs[..at], repair)
+    proof plus_counts_one_more(area, repairs[..at].filter(each => each.area == repair.area), repair)
     area = area.plus(repair)
     total = total.plus(repair)
   }
@@ -248,15 +183,16 @@ fn total_up(take repairs: List<Repair>, names: [Text]) -> Plan {
   Plan { repairs, areas, total, is_assumed: total.is_assumed }
 }
 
-fn Plan.flag_every_area(edit self) {
+// Gives every area the whole plan's flag.
+fn Plan.spread_flag(edit self) {
+  claim every _, area in @areas { area.is_assumed == @is_assumed }
+
+  // Nothing else changes.
   claim identical(self, Plan { ..old self, areas: @areas })
   claim every name: Text { @areas.has(name) == (old @areas).has(name) }
-  claim every name, area in @areas {
-    (old @areas).get(name) is some(before)
-      and identical(area, Totals { ..before, is_assumed: true })
-  }
+  claim if has_right_sums(old self) { has_right_sums(self) }
 
-  for _, edit area in @areas { area.is_assumed = true }
+  for _, edit area in @areas { area.is_assumed = @is_assumed }
 }
 
 fn Totals.zero() -> Totals {
@@ -298,6 +234,19 @@ spec fn is_same_repair(repair: Repair, other: Repair) -> Bool {
   identical(repair, Repair { ..other, is_chosen: repair.is_chosen })
 }
 
+// If the repairs before were right for some survey, so are those after.
+spec fn are_still_right(after: [Repair], before: [Repair]) -> Bool {
+  every traps: [Trap] {
+    every losses: [Estimate] {
+      every savings: [Estimate] {
+        if are_repairs_of(before, traps, losses, savings) {
+          are_repairs_of(after, traps, losses, savings)
+        }
+      }
+    }
+  }
+}
+
 spec fn follows_budget(repairs: [Repair], budget: Money?) -> Bool {
   every at, repair in repairs {
     repair.is_chosen
@@ -314,6 +263,27 @@ spec fn spend_of(repairs: [Repair]) -> Int {
   repairs.sum(repair => if repair.is_chosen { Int(repair.cost) } else { 0 })
 }
 
+spec fn has_areas_of(planned: Plan, traps: [Trap]) -> Bool {
+  every name: Text {
+    planned.areas.has(name) == traps.any(trap => trap.area == name)
+  }
+}
+
+// No guess goes unflagged, and nothing else is flagged.
+spec fn has_right_flags(planned: Plan, traps: [Trap], budget: Money?) -> Bool {
+  has_guess = traps.any(has_assumed_orifice)
+  planned.is_assumed == has_guess
+    and planned.total.is_assumed == has_guess
+    and every name, area in planned.areas {
+      area.is_assumed
+        == if budget is none {
+          traps.any(trap => trap.area == name and has_assumed_orifice(trap))
+        } else {
+          has_guess
+        }
+    }
+}
+
 spec fn has_right_sums(planned: Plan) -> Bool {
   is_total_of(planned.total, planned.repairs) and every name, area in planned.areas {
     is_total_of(area, planned.repairs.filter(repair => repair.area == name))
@@ -321,6 +291,7 @@ spec fn has_right_sums(planned: Plan) -> Bool {
 }
 
 spec fn is_total_of(totals: Totals, repairs: [Repair]) -> Bool {
+  opaque
   totals.spend == spend_of(repairs)
     and identical(totals.saving, sum_saved(repairs, true))
     and identical(totals.deferred_saving, sum_saved(repairs, false))
@@ -334,4 +305,18 @@ spec fn sum_saved(repairs: [Repair], is_chosen: Bool) -> Estimate {
   last = repairs.last() else return Estimate.zero()
   before = sum_saved(repairs[..repairs.size - 1], is_chosen)
   if last.is_chosen == is_chosen { before.plus(last.saving) } else { before }
+}
+
+spec fn chooses_only_traps_in_service(repairs: [Repair], traps: [Trap]) -> Bool {
+  every repair in repairs {
+    if repair.is_chosen { is_in_service(repair.id(), traps) }
+  }
+}
+
+// No repair saves more than a year's steam, and no trap is paid for under two spellings.
+spec fn miscounts_no_trap(repairs: [Repair], traps: [Trap]) -> Bool {
+  every repair in repairs {
+    hours_for(repair.id(), traps) < 8785.0
+      and every other in repairs { not ids_clash(repair.id(), other.id()) }
+  }
 }

@@ -68,7 +68,7 @@ fn Trap.plain_id(self) -> TrapId { TrapId { tag: plain_form(@tag), area: @area }
 // Says what's wrong with this record, given the records before it.
 spec fn record_fault(trap: Trap, earlier: [Trap]) -> Reason? {
   if has_no_tag(trap) { return :no_tag }
-  if any other in earlier { records_clash(trap, other) } { return :spelled_two_ways }
+  if any other in earlier { ids_clash(trap.id(), other.id()) } { return :spelled_two_ways }
   if hours_for(trap.id(), earlier) + trap.hours_per_year >= 8785.0 { return :over_a_year }
   none
 }

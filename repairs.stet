@@ -32,6 +32,39 @@ fn payback(spend: i128, saving: Estimate) -> Months? {
   Months.of(12.0 * F64(spend) / saving.loss.cost)
 }
 
+// Returns each trap's repair, none of them chosen yet. `losses` has each record's estimate.
+fn list_repairs(traps: [Trap], losses: [Estimate], plant: Plant) -> List<Repair> fails Refusal {
+  proved require losses.size == traps.size,
+    every i, each in losses {
+      is_sane(each.loss)
+        and is_priced_for(each.loss, plant)
+        and each.is_assumed == has_assumed_orifice(traps[i])
+        and if traps[i].hours_per_year == 0.0 { is_nothing(each.loss) }
+    }
+
+  claim succeeds == passes_before(traps.size, traps, cost_fault)
+  claim if fails Refusal(refusal) { is_first_fault(refusal, traps, cost_fault) }
+  claim if succeeds {
+    are_repairs_of(result, traps, losses, savings_of(losses, plant))
+  }
+
+  savings = savings_of(losses, plant)
+  repairs = gather_repairs(traps, savings).values()
+  prove every repair in repairs {
+    is_live_part(repair.saving, sum_of(:trap(repair.id()), traps, losses))
+  } by {
+    sum_of_live_parts(repair.id(), traps, savings, losses)
+  }
+
+  prove every repair in repairs {
+    is_in_service(repair.id(), traps) or repair.saving.loss.cost == 0.0
+  } by {
+    idle_traps_lose_nothing(repair.id(), traps, losses)
+  }
+
+  repairs
+}
+
 // A repaired trap still makes flash steam, so each record saves only its live steam.
 fn savings_of(losses: [Estimate], plant: Plant) -> List<Estimate> {
   proved require every each in losses { is_sane(each.loss) and is_priced_for(each.loss, plant) }
@@ -99,6 +132,23 @@ spec fn is_in_service(id: TrapId, traps: [Trap]) -> Bool {
   traps.any(trap => is_record_of(trap, id) and trap.hours_per_year > 0.0)
 }
 
+// All that's known of a survey's repairs, in any order, and whether or not they're chosen.
+spec fn are_repairs_of(
+  repairs: [Repair],
+  traps: [Trap],
+  losses: [Estimate],
+  savings: [Estimate],
+) -> Bool {
+  opaque
+  counts_each_once(repairs, traps)
+    and describe_their_records(repairs, traps)
+    and has_flags_of(repairs, traps)
+    and save_their_live_steam(repairs, traps, losses, savings)
+    and every repair in repairs {
+      is_in_service(repair.id(), traps) or repair.saving.loss.cost == 0.0
+    }
+}
+
 // Every record has a repair, and none has two.
 spec fn counts_each_once(repairs: [Repair], traps: [Trap]) -> Bool {
   opaque
@@ -114,6 +164,10 @@ spec fn cost_fault(trap: Trap, earlier: [Trap]) -> Reason? {
   }
 
   if differs { :two_repair_costs } else { none }
+}
+
+spec fn describe_their_records(repairs: [Repair], traps: [Trap]) -> Bool {
+  every repair in repairs { describes_its_records(repair, traps) }
 }
 
 // The repair has the place, the cost and the state that its records give it.
@@ -142,6 +196,20 @@ spec fn is_gathered_from(repairs: Map<TrapId, Repair>, traps: [Trap], savings: [
   (every trap in traps { repairs.has(trap.id()) }) and every key, repair in repairs {
     key == repair.id()
       and describes_its_records(repair, traps)
+      and identical(repair.saving, sum_of(:trap(repair.id()), traps, savings))
+  }
+}
+
+// Each repair saves all of its records' live steam, and never more of anything than they lose. Its
+// energy and cost are those of that steam, added up record by record.
+spec fn save_their_live_steam(
+  repairs: [Repair],
+  traps: [Trap],
+  losses: [Estimate],
+  savings: [Estimate],
+) -> Bool {
+  every repair in repairs {
+    is_live_part(repair.saving, sum_of(:trap(repair.id()), traps, losses))
       and identical(repair.saving, sum_of(:trap(repair.id()), traps, savings))
   }
 }

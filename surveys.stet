@@ -36,7 +36,7 @@ pub fn survey(traps: [Trap], plant: Plant) -> Survey fails Refusal {
   // No area, and no trap in an area, is split between two spellings.
   claim if succeeds {
     every a in traps {
-      every b in traps { not records_clash(a, b) }
+      every b in traps { not ids_clash(a.id(), b.id()) }
     }
   }
 

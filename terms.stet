@@ -56,7 +56,7 @@ spec fn names_clash(a: Text, b: Text) -> Bool {
   a != b and unicode.trim(a).lower_ascii() == unicode.trim(b).lower_ascii()
 }
 
-spec fn records_clash(a: Trap, b: Trap) -> Bool {
+spec fn ids_clash(a: TrapId, b: TrapId) -> Bool {
   names_clash(a.area, b.area) or a.area == b.area and names_clash(a.tag, b.tag)
 }
 

@@ -44,23 +44,49 @@ proof fn idle_traps_lose_nothing(id: TrapId, traps: [Trap], losses: [Estimate]) 
   }
 }
 
-proof fn reordering_counts_once(before: [Repair], after: [Repair], traps: [Trap]) {
-  require is_permutation(after, before), counts_each_once(before, traps)
-  claim counts_each_once(after, traps)
-}
-
 proof fn choosing_keeps_order(before: [Repair], after: [Repair]) {
   require after.size == before.size, every i, repair in after { is_same_repair(repair, before[i]) }
   require is_in_order(before)
   claim is_in_order(after)
 }
 
-// The repairs of a plan or of an area include a guess just when its records do.
-proof fn guesses_reach_their_repairs(repairs: [Repair], traps: [Trap]) {
-  require counts_each_once(repairs, traps), has_flags_of(repairs, traps)
+proof fn plus_counts_one_more(totals: Totals, repairs: [Repair], repair: Repair) {
+  require is_total_of(totals, repairs), totals.spend <= 1 << 100
+  claim is_total_of(totals.plus(repair), repairs + [repair])
+}
+
+// Gives `plan` what it needs to know of its repairs, one fact at a time. These would take a long
+// search there, which matters to an importer, who gets no saved proofs.
+proof fn repairs_agree_with_their_records(
+  repairs: [Repair],
+  traps: [Trap],
+  losses: [Estimate],
+  plant: Plant,
+  budget: Money?,
+) {
+  require every each in losses { is_sane(each.loss) and is_priced_for(each.loss, plant) }
+  require are_repairs_of(repairs, traps, losses, savings_of(losses, plant))
+  require follows_budget(repairs, budget)
+  require every trap in traps { hours_for(trap.id(), traps) < 8785.0 }
+  require every a in traps {
+    every b in traps { not ids_clash(a.id(), b.id()) }
+  }
+
+  claim counts_each_once(repairs, traps),
+    describe_their_records(repairs, traps),
+    has_flags_of(repairs, traps)
+  claim save_their_live_steam(repairs, traps, losses, savings_of(losses, plant))
+  claim chooses_only_traps_in_service(repairs, traps), miscounts_no_trap(repairs, traps)
   claim repairs.any(repair => repair.saving.is_assumed) == traps.any(has_assumed_orifice)
   claim every name: Text {
     repairs.any(repair => repair.area == name and repair.saving.is_assumed)
       == traps.any(trap => trap.area == name and has_assumed_orifice(trap))
   }
+
+  claim every name: Text {
+    repairs.any(repair => repair.area == name) == traps.any(trap => trap.area == name)
+  }
+
+  unfold are_repairs_of(repairs, traps, losses, savings_of(losses, plant))
+  prove every repair in repairs { identical(repair.id(), traps[repair.first_record].id()) }
 }
