@@ -17,7 +17,7 @@ pub fn estimate(trap: Trap, plant: Plant) -> Estimate fails Refusal {
 
   claim if succeeds and trap.state is :plugged { is_nothing(result.loss) }
   claim if succeeds and trap.hours_per_year == 0.0 { is_nothing(result.loss) }
-  claim if succeeds { is_sane(result.loss) }
+  claim if succeeds { is_within_trap_limits(result.loss) }
 
   // Nothing is ever lost through an orifice that couldn't be inside its pipe.
   claim if succeeds and trap.orifice is some(orifice) and trap.connection is some(connection) {
@@ -47,22 +47,35 @@ pub fn estimate(trap: Trap, plant: Plant) -> Estimate fails Refusal {
   }
 }
 
+// These are only for the proofs. The least is an hour of leaking, which counts as a quarter of an
+// hour wide open, rounded down. The most is a leap year of blowing through.
+const least_open_hours = 0.2
+const most_open_hours = 8784.0
+
 // Returns how long a wide-open orifice would take to lose what this trap does in a year.
 fn Trap.open_hours(self) -> F64 {
-  claim 0.0 <= result <= 8785.0
-  claim if @state is :plugged { result == 0.0 } else if @hours_per_year >= 1.0 { result >= 0.2 }
+  claim 0.0 <= result <= most_open_hours
+  claim if @state is :plugged {
+    result == 0.0
+  } else if @hours_per_year >= 1.0 {
+    result >= least_open_hours
+  }
 
   @state.open_share * @hours_per_year
 }
 
 // The two flows are in kg/h.
 fn yearly_loss(live: F64, flash: F64, hours: F64, plant: Plant) -> Loss {
-  proved require 0.0 <= live <= 1e9, 0.0 <= flash <= 1e9, 0.0 <= hours <= 8785.0
-  claim is_sane(result)
+  spec loses_live = live >= flow.least_live_steam and hours >= least_open_hours
+  spec loses_flash = flash >= flow.least_flash_steam and hours >= least_open_hours
+
+  proved require 0.0 <= live <= flow.most_flow, 0.0 <= flash <= flow.most_flow
+  proved require 0.0 <= hours <= most_open_hours
+  claim is_within_trap_limits(result)
   claim if hours == 0.0 { is_nothing(result) }
-  claim if live >= 6e-7 and hours >= 0.2 { result.live_kg > 0.0 and result.energy_gj > 0.0 }
-  claim if flash >= 1e-30 and hours >= 0.2 { result.flash_kg > 0.0 }
-  claim if live >= 6e-7 and hours >= 0.2 and plant.fuel_price_per_gj >= 1e-9 { result.cost > 0.0 }
+  claim if loses_live { result.live_kg > 0.0 and result.energy_gj > 0.0 }
+  claim if loses_flash { result.flash_kg > 0.0 }
+  claim if loses_live and plant.fuel_price_per_gj >= 1e-9 { result.cost > 0.0 }
   claim is_priced_for(result, plant)
 
   priced(live * hours, flash * hours, plant)

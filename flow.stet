@@ -23,11 +23,24 @@ const condensate_density = 900
 // The square root of water's critical pressure in pascals.
 const critical_root = 4697
 
+// These bound the flows, in kg/h. They're only for the proofs, which need to know that no loss
+// overflows or vanishes in rounding, so each has room to spare.
+
+// The widest orifice at the highest pressure passes about a tenth of this.
+pub const most_flow = 1e9
+
+// A process trap's factor × the narrowest orifice's Cv × the drive of one pascal at the lowest
+// pressure. By their claims below, that's 5.9e-5 × 3.4e-4 × 34.
+pub const least_live_steam = 6e-7
+
+// By their claims, the least condensate × the least flash fraction is 1e-6 × 1e-20.
+pub const least_flash_steam = 1e-30
+
 // Returns the live steam in kg/h, by the Masoneilan formula as UNFCCC methodology AM0017 applies it
 // to traps. Its constant is for pounds an hour and psi.
 pub fn live_steam(duty: Duty, diameter: Millimeters, inlet: Pascals, return_line: Pascals) -> F64 {
-  claim 0.0 <= result <= 1e9
-  claim if return_line < inlet { result >= 6e-7 } else { result == 0.0 }
+  claim 0.0 <= result <= most_flow
+  claim if return_line < inlet { result >= least_live_steam } else { result == 0.0 }
 
   live_factor(duty) * flow_coefficient(diameter) * F64(steam_drive(inlet, return_line))
 }
@@ -41,14 +54,14 @@ fn live_factor(duty: Duty) -> F64 {
 // Returns the steam in kg/h that flashes from the condensate. The condensate's flow is by the
 // liquid formula of IEC 60534-2-1, whose constant is for kg/h and bar.
 pub fn flash_steam(duty: Duty, diameter: Millimeters, inlet: Pascals, return_line: Pascals) -> F64 {
-  claim 0.0 <= result <= 1e9
-  claim if return_line < inlet { result >= 1e-30 } else { result == 0.0 }
+  claim 0.0 <= result <= most_flow
+  claim if return_line < inlet { result >= least_flash_steam } else { result == 0.0 }
 
   condensate(duty, diameter, inlet, return_line) * steam.flash_fraction(inlet, return_line)
 }
 
 fn condensate(duty: Duty, diameter: Millimeters, inlet: Pascals, return_line: Pascals) -> F64 {
-  claim 0.0 <= result <= 1e9
+  claim 0.0 <= result <= most_flow
   claim if return_line < inlet { result >= 1e-6 } else { result == 0.0 }
 
   condensate_factor(duty) * flow_coefficient(diameter) * F64(water_drive(inlet, return_line))
@@ -131,7 +144,7 @@ pub proof fn never_rises(
 }
 
 proof fn share_never_rises(whole: F64, share: F64, less_whole: F64, less_share: F64) {
-  require 0.0 <= less_whole <= whole <= 1e9, 0.0 <= less_share <= share <= 1.0
+  require 0.0 <= less_whole <= whole <= most_flow, 0.0 <= less_share <= share <= 1.0
   claim less_whole * less_share <= whole * share
 
   // Rounding keeps the order when one side changes, so change them one at a time.

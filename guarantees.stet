@@ -72,13 +72,13 @@ pub proof fn totals_never_rise(traps: [Trap], eased: [Trap], plant: Plant) {
 // A total is always finite, and never hides a trap by being less than that trap's own loss.
 pub proof fn totals_cover_their_traps(traps: [Trap], plant: Plant) {
   claim if survey(traps, plant) returns found {
-    is_finite_total(found.total.loss)
+    is_within_total_limits(found.total.loss)
       and every each in found.traps { is_at_most(each.loss, found.total.loss) }
   }
 
   claim if survey(traps, plant) returns found {
     every name, area in found.areas {
-      is_finite_total(area.loss) and every i, trap in traps {
+      is_within_total_limits(area.loss) and every i, trap in traps {
         if trap.area == name { is_at_most(found.traps[i].loss, area.loss) }
       }
     }
@@ -87,11 +87,12 @@ pub proof fn totals_cover_their_traps(traps: [Trap], plant: Plant) {
   if survey(traps, plant) returns found {
     sum_covers(:all, traps, found.traps)
     prove every name: Text {
-      is_finite_total(sum_of(:area(name), traps, found.traps).loss) and every i, trap in traps {
-        if trap.area == name {
-          is_at_most(found.traps[i].loss, sum_of(:area(name), traps, found.traps).loss)
+      is_within_total_limits(sum_of(:area(name), traps, found.traps).loss)
+        and every i, trap in traps {
+          if trap.area == name {
+            is_at_most(found.traps[i].loss, sum_of(:area(name), traps, found.traps).loss)
+          }
         }
-      }
     } by {
       sum_covers(:area(name), traps, found.traps)
     }

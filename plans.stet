@@ -316,7 +316,7 @@ spec fn chooses_only_traps_in_service(repairs: [Repair], traps: [Trap]) -> Bool 
 // No repair saves more than a year's steam, and no trap is paid for under two spellings.
 spec fn miscounts_no_trap(repairs: [Repair], traps: [Trap]) -> Bool {
   every repair in repairs {
-    hours_for(repair.id(), traps) < 8785.0
+    hours_for(repair.id(), traps) < past_a_year
       and every other in repairs { not ids_clash(repair.id(), other.id()) }
   }
 }

@@ -21,7 +21,7 @@ fn check_records(traps: [Trap]) fails Refusal {
   claim succeeds == passes_before(traps.size, traps, record_fault)
   claim if fails Refusal(refusal) { is_first_fault(refusal, traps, record_fault) }
   claim if succeeds {
-    every trap in traps { hours_for(trap.id(), traps) < 8785.0 }
+    every trap in traps { hours_for(trap.id(), traps) < past_a_year }
   }
 
   // Each name as it was first spelled, by its plain form. A tag's key has its area too.
@@ -43,7 +43,7 @@ fn check_records(traps: [Trap]) fails Refusal {
 
     invariant every id: TrapId {
       identical(hours.get(id) else 0.0, hours_for(id, traps[..at]))
-        and hours_for(id, traps[..at]) < 8785.0
+        and hours_for(id, traps[..at]) < past_a_year
     }
 
     if unicode.trim(trap.tag).is_empty() { fail Refusal { tag: trap.tag, reason: :no_tag } }
@@ -69,7 +69,7 @@ fn Trap.plain_id(self) -> TrapId { TrapId { tag: plain_form(@tag), area: @area }
 spec fn record_fault(trap: Trap, earlier: [Trap]) -> Reason? {
   if has_no_tag(trap) { return :no_tag }
   if any other in earlier { ids_clash(trap.id(), other.id()) } { return :spelled_two_ways }
-  if hours_for(trap.id(), earlier) + trap.hours_per_year >= 8785.0 { return :over_a_year }
+  if hours_for(trap.id(), earlier) + trap.hours_per_year >= past_a_year { return :over_a_year }
   none
 }
 

@@ -36,7 +36,7 @@ fn payback(spend: i128, saving: Estimate) -> Months? {
 fn list_repairs(traps: [Trap], losses: [Estimate], plant: Plant) -> List<Repair> fails Refusal {
   proved require losses.size == traps.size,
     every i, each in losses {
-      is_sane(each.loss)
+      is_within_trap_limits(each.loss)
         and is_priced_for(each.loss, plant)
         and each.is_assumed == has_assumed_orifice(traps[i])
         and if traps[i].hours_per_year == 0.0 { is_nothing(each.loss) }
@@ -67,7 +67,10 @@ fn list_repairs(traps: [Trap], losses: [Estimate], plant: Plant) -> List<Repair>
 
 // A repaired trap still makes flash steam, so each record saves only its live steam.
 fn savings_of(losses: [Estimate], plant: Plant) -> List<Estimate> {
-  proved require every each in losses { is_sane(each.loss) and is_priced_for(each.loss, plant) }
+  proved require every each in losses {
+    is_within_trap_limits(each.loss) and is_priced_for(each.loss, plant)
+  }
+
   claim result.size == losses.size and every i, saving in result {
     is_live_part(saving, losses[i]) and is_priced_for(saving.loss, plant)
   }
@@ -76,7 +79,7 @@ fn savings_of(losses: [Estimate], plant: Plant) -> List<Estimate> {
 }
 
 fn Estimate.live_steam_alone(self, plant: Plant) -> Estimate {
-  proved require is_sane(@loss), is_priced_for(@loss, plant)
+  proved require is_within_trap_limits(@loss), is_priced_for(@loss, plant)
   claim is_live_part(result, self) and is_priced_for(result.loss, plant)
 
   proof less_steam_costs_less(@loss.live_kg, @loss.flash_kg, @loss.live_kg, 0.0, plant)

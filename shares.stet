@@ -54,7 +54,7 @@ pub fn Survey.worst_first(self) -> List<AreaShare> {
 }
 
 fn percent(part: F64, whole: F64) -> Percent {
-  proved require 0.0 <= part <= whole <= 1e50
+  proved require 0.0 <= part <= whole <= most_total
   claim is_share_of(result, part, whole)
 
   if whole == 0.0 { return 0.0 }
@@ -64,7 +64,7 @@ fn percent(part: F64, whole: F64) -> Percent {
 }
 
 proof fn percent_never_rises(part: F64, less_part: F64, whole: F64) {
-  require 0.0 <= less_part <= part <= whole <= 1e50
+  require 0.0 <= less_part <= part <= whole <= most_total
   claim percent(less_part, whole) <= percent(part, whole)
 
   if whole > 0.0 {

@@ -8,7 +8,7 @@ pub type Survey {
   pub readonly total: Estimate,
 }
   // So an area's share of the total is always a number from 0 to 100.
-  claim is_finite_total(@total.loss)
+  claim is_within_total_limits(@total.loss)
   claim every _, area in @areas { is_at_most(area.loss, @total.loss) }
 
 // Estimates every trap, and totals them. It fails at the first trap that's refused, since totals
@@ -28,7 +28,7 @@ pub fn survey(traps: [Trap], plant: Plant) -> Survey fails Refusal {
 
   // No trap is counted for more than a year, and every trap has a tag to tell it from the others.
   claim if succeeds {
-    every trap in traps { hours_for(trap.id(), traps) < 8785.0 }
+    every trap in traps { hours_for(trap.id(), traps) < past_a_year }
   }
 
   claim if succeeds { not traps.any(has_no_tag) }
@@ -84,7 +84,7 @@ pub fn survey(traps: [Trap], plant: Plant) -> Survey fails Refusal {
       identical(areas.get(name) else Estimate.zero(), sum_of(:area(name), traps, estimates))
     }
 
-    invariant is_finite_total(total.loss)
+    invariant is_within_total_limits(total.loss)
     invariant every _, area in areas { is_at_most(area.loss, total.loss) }
 
     found = estimate(trap, plant)

@@ -13,21 +13,27 @@ spec fn is_at_most(loss: Loss, limit: Loss) -> Bool {
     and loss.cost <= limit.cost
 }
 
-// Every part is a finite number, and isn't negative.
-spec fn is_sane(loss: Loss) -> Bool {
-  0.0 <= loss.live_kg <= 1e13
-    and 0.0 <= loss.flash_kg <= 1e13
+// This is flow.most_flow for a whole year, rounded up.
+const most_trap_kg = 1e13
+
+// Every part is from zero to the most that a single trap could lose. The limits on energy and cost
+// are those of that much steam at the costliest plant, rounded up.
+spec fn is_within_trap_limits(loss: Loss) -> Bool {
+  0.0 <= loss.live_kg <= most_trap_kg
+    and 0.0 <= loss.flash_kg <= most_trap_kg
     and 0.0 <= loss.energy_gj <= 1e12
     and 0.0 <= loss.cost <= 1e30
 }
 
 // No survey comes near this limit. It holds for any number of traps because one trap's loss is too
 // small to move a float of that size.
-spec fn is_finite_total(loss: Loss) -> Bool {
-  0.0 <= loss.live_kg <= 1e50
-    and 0.0 <= loss.flash_kg <= 1e50
-    and 0.0 <= loss.energy_gj <= 1e50
-    and 0.0 <= loss.cost <= 1e50
+const most_total = 1e50
+
+spec fn is_within_total_limits(loss: Loss) -> Bool {
+  0.0 <= loss.live_kg <= most_total
+    and 0.0 <= loss.flash_kg <= most_total
+    and 0.0 <= loss.energy_gj <= most_total
+    and 0.0 <= loss.cost <= most_total
 }
 
 // The energy is the heat that this plant put into the steam, and the cost buys the fuel that its
@@ -43,6 +49,9 @@ spec fn has_assumed_orifice(trap: Trap) -> Bool {
 }
 
 spec fn is_record_of(trap: Trap, id: TrapId) -> Bool { trap.tag == id.tag and trap.area == id.area }
+
+// This repeats records.stet's `too_many_hours`, so that a slip there can't change the claims.
+const past_a_year = 8785.0
 
 // Adds up the hours of the records of this trap.
 spec fn hours_for(id: TrapId, traps: [Trap]) -> F64 {

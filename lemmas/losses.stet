@@ -10,7 +10,8 @@ proof fn less_flow_loses_less(
   hours: F64,
   plant: Plant,
 ) {
-  require 0.0 <= less_live <= live <= 1e9, 0.0 <= less_flash <= flash <= 1e9, 0.0 <= hours <= 8785.0
+  require 0.0 <= less_live <= live <= flow.most_flow, 0.0 <= less_flash <= flash <= flow.most_flow
+  require 0.0 <= hours <= most_open_hours
   claim is_at_most(
     yearly_loss(less_live, less_flash, hours, plant),
     yearly_loss(live, flash, hours, plant),
@@ -29,7 +30,7 @@ proof fn less_steam_costs_less(
   less_flash: F64,
   plant: Plant,
 ) {
-  require 0.0 <= less_live <= live <= 1e13, 0.0 <= less_flash <= flash <= 1e13
+  require 0.0 <= less_live <= live <= most_trap_kg, 0.0 <= less_flash <= flash <= most_trap_kg
   claim is_at_most(priced(less_live, less_flash, plant), priced(live, flash, plant))
 
   // One step for each rounding keeps the search short, which matters to an importer, who gets no
@@ -90,14 +91,14 @@ proof fn sum_never_rises(
 }
 
 proof fn plus_covers(total: Estimate, one: Estimate) {
-  require is_finite_total(total.loss), is_sane(one.loss)
-  claim is_finite_total(total.plus(one).loss)
+  require is_within_total_limits(total.loss), is_within_trap_limits(one.loss)
+  claim is_within_total_limits(total.plus(one).loss)
   claim is_at_most(total.loss, total.plus(one).loss) and is_at_most(one.loss, total.plus(one).loss)
 }
 
 proof fn sum_covers(scope: Scope, traps: [Trap], estimates: [Estimate]) {
-  require estimates.size <= traps.size, every each in estimates { is_sane(each.loss) }
-  claim is_finite_total(sum_of(scope, traps, estimates).loss)
+  require estimates.size <= traps.size, every each in estimates { is_within_trap_limits(each.loss) }
+  claim is_within_total_limits(sum_of(scope, traps, estimates).loss)
   claim every i, each in estimates {
     if scope.has(traps[i]) { is_at_most(each.loss, sum_of(scope, traps, estimates).loss) }
   }

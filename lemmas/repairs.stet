@@ -64,10 +64,13 @@ proof fn repairs_agree_with_their_records(
   plant: Plant,
   budget: Money?,
 ) {
-  require every each in losses { is_sane(each.loss) and is_priced_for(each.loss, plant) }
+  require every each in losses {
+    is_within_trap_limits(each.loss) and is_priced_for(each.loss, plant)
+  }
+
   require are_repairs_of(repairs, traps, losses, savings_of(losses, plant))
   require follows_budget(repairs, budget)
-  require every trap in traps { hours_for(trap.id(), traps) < 8785.0 }
+  require every trap in traps { hours_for(trap.id(), traps) < past_a_year }
   require every a in traps {
     every b in traps { not ids_clash(a.id(), b.id()) }
   }
