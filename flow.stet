@@ -3,6 +3,7 @@
 // The square roots are of whole numbers, so that no rounding can make a flow rise when the pressure
 // difference falls.
 
+import ./lemmas/floats
 import ./measures { Millimeters, Pascals, millimeters_per_inch, pascals_per_bar, pascals_per_psi }
 import ./steam
 
@@ -135,21 +136,12 @@ pub proof fn never_rises(
     water_drive(lower_inlet, higher_return),
   )
   steam.flash_never_rises(inlet, return_line, lower_inlet, higher_return)
-  share_never_rises(
+  floats.portion_never_rises(
     condensate(duty, diameter, inlet, return_line),
     steam.flash_fraction(inlet, return_line),
     condensate(duty, diameter, lower_inlet, higher_return),
     steam.flash_fraction(lower_inlet, higher_return),
   )
-}
-
-proof fn share_never_rises(whole: F64, share: F64, less_whole: F64, less_share: F64) {
-  require 0.0 <= less_whole <= whole <= most_flow, 0.0 <= less_share <= share <= 1.0
-  claim less_whole * less_share <= whole * share
-
-  // Rounding keeps the order when one side changes, so change them one at a time.
-  prove less_whole * less_share <= whole * less_share
-  prove whole * less_share <= whole * share
 }
 
 proof fn flow_never_rises(per_drive: F64, drive: Int, less_drive: Int) {

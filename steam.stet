@@ -5,6 +5,7 @@
 // and coefficients below are that release's.
 
 import ./curve { Coordinate, Curve, Point }
+import ./lemmas/floats
 import ./measures { Pascals }
 
 const critical_kelvin = 647.096
@@ -152,17 +153,32 @@ pub proof fn flash_never_rises(
 
   curve.never_falls(water_heat, lower_inlet, inlet)
   curve.never_falls(water_heat, return_line, higher_return)
-  curve.never_falls(top_stays_liquid, return_line, higher_return)
-  prove top_flash(higher_return) <= top_flash(return_line)
-  share_never_rises(
+  top_flash_never_rises(return_line, higher_return)
+  spare_heat_share_never_rises(
     water_heat.at(inlet),
     water_heat.at(return_line),
     water_heat.at(lower_inlet),
     water_heat.at(higher_return),
   )
+  floats.portion_never_rises(
+    top_flash(return_line),
+    spare_heat_share(water_heat.at(inlet), water_heat.at(return_line)),
+    top_flash(higher_return),
+    spare_heat_share(water_heat.at(lower_inlet), water_heat.at(higher_return)),
+  )
 }
 
-proof fn share_never_rises(
+proof fn top_flash_never_rises(return_line: Pascals, higher_return: Pascals) {
+  require return_line <= higher_return
+  claim top_flash(higher_return) <= top_flash(return_line)
+
+  // One step for each rounding keeps the search short.
+  curve.never_falls(top_stays_liquid, return_line, higher_return)
+  (less, more) = (F64(top_stays_liquid.at(return_line)), F64(top_stays_liquid.at(higher_return)))
+  floats.quotient_never_rises(more, less, billion)
+}
+
+proof fn spare_heat_share_never_rises(
   inlet: Coordinate,
   return_line: Coordinate,
   cooler_inlet: Coordinate,
@@ -174,15 +190,10 @@ proof fn share_never_rises(
   prove spare_heat_share(cooler_inlet, hotter_return) <= spare_heat_share(inlet, hotter_return)
 
   if hotter_return < inlet < top_heat {
-    quotient_falls(
+    floats.quotient_falls(
       F64(top_heat - inlet),
       F64(top_heat - hotter_return),
       F64(top_heat - return_line),
     )
   }
-}
-
-proof fn quotient_falls(dividend: F64, small: F64, large: F64) {
-  require 1.0 <= dividend <= 1e10, 1.0 <= small <= large <= 1e10
-  claim 1.0 - dividend / small <= 1.0 - dividend / large
 }
