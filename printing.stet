@@ -6,7 +6,7 @@ pub Estimate is Shown {
   fn text(self) -> Text {
     claim if @is_assumed { result.ends_with(" (orifice assumed)") }
 
-    flag = if @is_assumed { " (orifice assumed)" } else { "" }
+    flag = flag_ending(@is_assumed)
     steam = "{figure(@loss.live_kg, 0)} kg live, {figure(@loss.flash_kg, 0)} kg flash"
     "{steam}, {figure(@loss.energy_gj, 1)} GJ, cost {figure(@loss.cost, 2)}{flag}"
   }
@@ -16,7 +16,7 @@ pub AreaShare is Shown {
   fn text(self) -> Text {
     claim if @is_assumed { result.ends_with(" (orifice assumed)") }
 
-    flag = if @is_assumed { " (orifice assumed)" } else { "" }
+    flag = flag_ending(@is_assumed)
     lost = "{figure(@total.loss.energy_gj, 1)} GJ, cost {figure(@total.loss.cost, 2)}"
     "{@name}: {lost}, {figure(@share, 1)}% of the loss{flag}"
   }
@@ -26,7 +26,7 @@ pub Repair is Shown {
   fn text(self) -> Text {
     claim if @saving.is_assumed { result.ends_with(" (orifice assumed)") }
 
-    flag = if @saving.is_assumed { " (orifice assumed)" } else { "" }
+    flag = flag_ending(@saving.is_assumed)
     pays_back = match @payback_months() {
       some(months) => "pays back in {figure(months, 1)} months"
       none => "never pays back"
@@ -34,6 +34,11 @@ pub Repair is Shown {
 
     "{@tag}: repair {@cost}, saves {figure(@saving.loss.cost, 2)} a year, {pays_back}{flag}"
   }
+}
+
+// The claims above spell this ending out for themselves, so that a slip here can't change them.
+fn flag_ending(is_assumed: Bool) -> Str {
+  if is_assumed { " (orifice assumed)" } else { "" }
 }
 
 type Places = Int where 0 <= it <= 2
