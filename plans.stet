@@ -97,13 +97,14 @@ const steps_per_month = 1e6
 
 fn Repair.rank(self) -> Rank {
   group = @group()
-  var rank = Rank { group: Int(group), first_record: @first_record }
-  if group is :pays_back and @payback_months() is some(months) {
-    rank.payback_steps = (months * steps_per_month).round()
-    rank.negated_saving = -@saving.loss.cost
+  rank = Rank { group: Int(group), first_record: @first_record }
+  if group is not :pays_back { return rank }
+  months = @payback_months() else never
+  Rank {
+    ..rank,
+    payback_steps: (months * steps_per_month).round(),
+    negated_saving: -@saving.loss.cost,
   }
-
-  rank
 }
 
 // Going down the list, chooses each repair that's worth making and fits what's left of the budget.
@@ -126,7 +127,7 @@ fn choose(edit repairs: [Repair], budget: Money?) {
     }
 
     is_affordable = left is none or left is some(money) and repair.cost <= money
-    repair.is_chosen = repair.group() is not :never_pays_back and is_affordable
+    repair.is_chosen = is_affordable and repair.group() is not :never_pays_back
     if repair.is_chosen and left is some(money) { left = money - repair.cost }
   }
 }
