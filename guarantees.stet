@@ -57,6 +57,7 @@ pub proof fn totals_never_rise(traps: [Trap], eased: [Trap], plant: Plant) {
       loss_never_rises(traps[i], eased[i].inlet, eased[i].return_line, plant)
     }
 
+    // No trap loses more, and so nor does their sum.
     sum_never_rises(:all, traps, eased, before.traps, after.traps)
     prove every name: Text {
       is_at_most(
@@ -64,6 +65,7 @@ pub proof fn totals_never_rise(traps: [Trap], eased: [Trap], plant: Plant) {
         sum_of(:area(name), traps, before.traps).loss,
       )
     } by {
+      // An area is the same argument over fewer traps.
       sum_never_rises(:area(name), traps, eased, before.traps, after.traps)
     }
   }

@@ -151,6 +151,7 @@ pub proof fn flash_never_rises(
   require lower_inlet <= inlet, return_line <= higher_return
   claim flash_fraction(lower_inlet, higher_return) <= flash_fraction(inlet, return_line)
 
+  // Neither factor rises, and so nor does their product.
   curve.never_falls(water_heat, lower_inlet, inlet)
   curve.never_falls(water_heat, return_line, higher_return)
   top_flash_never_rises(return_line, higher_return)

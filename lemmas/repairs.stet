@@ -90,6 +90,5 @@ proof fn repairs_agree_with_their_records(
     repairs.any(repair => repair.area == name) == traps.any(trap => trap.area == name)
   }
 
-  unfold are_repairs_of(repairs, traps, losses, savings_of(losses, plant))
   prove every repair in repairs { identical(repair.id(), traps[repair.first_record].id()) }
 }
