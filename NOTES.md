@@ -17,13 +17,14 @@ None.
 
 ## Other rules
 - A trap whose inlet and return pressures are equal is accepted, and loses nothing.
-- Gauge pressures are above a standard atmosphere.
+- Gauge pressures are above a standard atmosphere. A `BadReading` holds the number and its unit as they were given.
 - A tag or an area is kept and printed just as it's written, with any white space at its ends. An area's name may be empty.
 - White space is whatever Unicode counts as such, so it includes tabs and no-break spaces, but not zero-width ones.
 - A trap's hours are added as floats, in survey order. So fractions that come to exactly 8785 on paper can fall short in the last digit, and pass.
 - A printed figure that's above zero, but would round to zero, is shown as "<1", "<0.1" or "<0.01", to as many places as it would have had.
+- Each share is printed to one decimal by itself, so the printed shares needn't add up to 100. Shares go by unrounded energy, so they still work when fuel is free.
 - A share that's too small for a float, below about 1e-321%, is 0 and prints as "0.0%".
 - The "larger saving" that breaks a tie is the one with the larger cost, and not the one with more steam.
-- Paybacks are rounded only to order them, with a half going up. Whether a repair pays back within 1200 months goes by its unrounded payback.
+- Paybacks are rounded only to order them, with a half going up. `payback_months()` is unrounded, and so is the payback that's compared with 1200 months.
 - A free repair that saves anything pays back in 0.0 months. One that saves nothing never pays back, so it's deferred unless it counts as plugged.
 - A joint payback is 12 × the spend ÷ the chosen saving's cost, and never pays back by the same rule as a repair's.
